@@ -1,0 +1,203 @@
+// Reads a script's text. README.md has the syntax.
+import scan
+import ./script { Branch, Command, Duty, DutyId, Level, Mistake, Script, Statement }
+
+// Blocks are read and lowered by recursion, so this keeps a script from overflowing the stack.
+const max_level = 1000
+
+const word_bytes = ascii_set_where(c => c is 'a'..='z' | 'A'..='Z' | '0'..='9' | '_')
+
+const keywords: List<Text> = [
+  "as", "block", "break", "cleanup", "continue", "do", "else", "fail", "hand", "if", "return",
+  "setup", "to", "while",
+]
+
+data OpenBlock { name: Text?, is_loop: Bool = false }
+
+type Parser {
+  input: scan.Scanner,
+  lines: scan.LineIndex,
+  duty_ids: Map<Duty, DutyId> = Map(),
+  // The blocks around the current position, by level.
+  blocks: List<OpenBlock> = [OpenBlock { name: "script" }],
+}
+
+pub fn parse(text: Str) -> Script {
+  source = text.trim_prefix("\u{feff}")
+  var parser = Parser {
+    input: scan.new(source, scan.Comments { line: "#" }),
+    lines: scan.LineIndex.new(source),
+  }
+
+  body = parser.statements()
+  if not parser.input.is_at_end() { fail parser.mistake("this } has no block to close") }
+  Script { duties: parser.duty_ids.keys(), body }
+}
+
+// Reads up to a closing brace or the end of the text.
+fn Parser.statements(edit self) -> List<Statement> {
+  var statements = List<Statement>(), is_reachable = true
+  while @input.skip_to_token() is some(next) and next != '}' {
+    if not is_reachable {
+      fail @mistake("this can never run, as every path has left before it")
+    }
+
+    statement = @statement()
+    is_reachable = can_reach_end(statement)
+    statements.push(statement)
+  }
+
+  statements
+}
+
+fn can_reach_end(statement: Statement) -> Bool {
+  match statement {
+    :run(_) | :set_up(_, _) | :hand(_, _, _) | :repeat(_) => true
+    :block(body) => can_reach_end_of(body)
+    :choose(branches, otherwise) =>
+      can_reach_end_of(otherwise) or branches.any(branch => can_reach_end_of(branch.body))
+    :break_loop(_) | :continue_loop(_) | :finish(_) => false
+  }
+}
+
+// Only the last statement can leave on every path, or the next one would have been refused.
+fn can_reach_end_of(body: [Statement]) -> Bool {
+  if body.last() is some(last) { can_reach_end(last) } else { true }
+}
+
+fn Parser.statement(edit self) -> Statement {
+  if @eat_keyword("do") { return :run(@command()) }
+  if @eat_keyword("setup") { return @setup() }
+  if @eat_keyword("hand") { return @hand() }
+  if @eat_keyword("block") { return :block(@body(OpenBlock { name: @optional_name() })) }
+  if @eat_keyword("if") { return @choice() }
+  if @eat_keyword("while") { return @while_loop() }
+  if @eat_keyword("break") { return :break_loop(@loop_to_leave()) }
+  if @eat_keyword("continue") { return :continue_loop(@loop_to_leave()) }
+  if @eat_keyword("return") { return :finish(:ok) }
+  if @eat_keyword("fail") { return :finish(:failed) }
+  fail @mistake("expected do, setup, hand, block, if, while, break, continue, return or fail")
+}
+
+fn Parser.setup(edit self) -> Statement {
+  name = @name("a name for what's set up")
+  command = @command()
+  if not @eat_keyword("cleanup") {
+    fail Mistake { line: command.line, message: "expected cleanup, to say what undoes {name}" }
+  }
+
+  duty = Duty { name, cleanup: @command().text }
+  next_id = @duty_ids.size
+  :set_up(@duty_ids.get_or_insert(duty, next_id), command)
+}
+
+fn Parser.hand(edit self) -> Statement {
+  line = @line()
+  name = @name("the name of a setup")
+  if not @eat_keyword("to") {
+    fail @mistake("expected to, and the block that takes {name}")
+  }
+
+  :hand(name, @level_of(@name("the name of a block")), line)
+}
+
+fn Parser.choice(edit self) -> Statement {
+  var branches = List<Branch>()
+  loop {
+    question = @command()
+    branches.push(Branch { question, body: @body(OpenBlock { name: none }) })
+    if not @eat_keyword("else") { return :choose(branches, []) }
+    if not @eat_keyword("if") { return :choose(branches, @body(OpenBlock { name: none })) }
+  }
+}
+
+fn Parser.while_loop(edit self) -> Statement {
+  question = @command()
+  name: Text? = if @eat_keyword("as") { @name("a name for the loop") } else { none }
+  :repeat(Branch { question, body: @body(OpenBlock { name, is_loop: true }) })
+}
+
+fn Parser.loop_to_leave(edit self) -> Level {
+  line = @line()
+  name = @optional_name() else {
+    return @blocks.find_last_where(block => block.is_loop)
+      else fail Mistake { line, message: "there's no loop around this line" }
+  }
+
+  level = @level_of(name)
+  if not @blocks[level].is_loop { fail @mistake("{name} isn't a loop") }
+  level
+}
+
+fn Parser.level_of(self, name: Str) -> Level {
+  @find_block(name) else fail @mistake("no block around this line is named {name}")
+}
+
+fn Parser.find_block(self, name: Str) -> Level? { @blocks.find_where(block => block.name == name) }
+
+// Reads statements in braces.
+fn Parser.body(edit self, take block: OpenBlock) -> List<Statement> {
+  if block.name is some(name) and @find_block(name) is not none {
+    fail @mistake("a block around this one is already named {name}")
+  }
+
+  if not @input.eat_token("\{") { fail @mistake("expected \{") }
+  if @blocks.size > max_level {
+    fail @mistake("blocks are nested more than {max_level} deep")
+  }
+
+  line = @line()
+
+  @blocks.push(block)
+  statements = @statements()
+  _ = @blocks.pop()
+
+  if not @input.eat("}") { fail Mistake { line, message: "this \{ is never closed" } }
+  statements
+}
+
+// Reads a command in quotes.
+fn Parser.command(edit self) -> Command {
+  if not @input.eat_token(`"`) { fail @mistake("expected a command in double quotes") }
+  line = @line()
+
+  var text = ""
+  loop {
+    text.add(@input.eat_chars_while(c => c is not '"' | '\\' and not c.is_unsafe_to_print()))
+    match @input.peek() {
+      some('"') => break
+      some('\\') => text.add(@escape())
+      none | some('\n' | '\r') => fail @mistake("this command has no closing quote")
+      some(_) => fail @mistake("a command can't hold a control character")
+    }
+  }
+
+  _ = @input.eat(`"`)
+  if text.is_blank() { fail @mistake("a command can't be blank") }
+  Command { text, line }
+}
+
+fn Parser.escape(edit self) -> Text {
+  if @input.eat(`\"`) { return `"` }
+  if @input.eat(`\\`) { return `\` }
+  fail @mistake(`in a command, \ can only come before " or \`)
+}
+
+fn Parser.name(edit self, wanted: Str) -> Text {
+  @optional_name() else fail @mistake("expected {wanted}")
+}
+
+fn Parser.optional_name(edit self) -> Text? {
+  var ahead = @input
+  word = ahead.eat_word(word_bytes)
+  if word.is_empty() or keywords.has(word) { return none }
+  name: Text = word
+  @input = ahead
+  name
+}
+
+fn Parser.eat_keyword(edit self, keyword: Str) -> Bool { @input.eat_keyword(keyword, word_bytes) }
+
+fn Parser.line(self) -> Int { @lines.line_at(@input.offset()) }
+
+fn Parser.mistake(self, message: Str) -> Mistake { Mistake { line: @line(), message } }

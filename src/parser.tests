@@ -1,0 +1,80 @@
+fn refusal(text: Str) -> Text {
+  _ = parse(text) catch mistake { return "{mistake.line}: {mistake.message}" }
+  "accepted"
+}
+
+fn command(text: Str, line: Int) -> Command { Command { text, line } }
+
+test "reads every kind of statement" {
+  script = parse("""
+    # The night's plan.
+    while "MORE" as targets \{
+      block \{
+        setup lamp "ON" cleanup "OFF"  # It's a # comment.
+        hand lamp to targets
+      }
+      if "A" \{ break } else if "B" \{ continue targets } else \{ do "SAY #1" }
+    }
+    if "C" \{ fail }
+    return
+    """)
+
+  pass: List<Statement> = [
+    :block([:set_up(0, command("ON", 4)), :hand("lamp", 1, 5)]),
+    :choose(
+      [
+        Branch { question: command("A", 7), body: [:break_loop(1)] },
+        Branch { question: command("B", 7), body: [:continue_loop(1)] },
+      ],
+      [:run(command("SAY #1", 7))],
+    ),
+  ]
+
+  expect script.duties == [Duty { name: "lamp", cleanup: "OFF" }]
+  expect script.body == [
+    :repeat(Branch { question: command("MORE", 2), body: pass }),
+    :choose([Branch { question: command("C", 9), body: [:finish(:failed)] }], []),
+    :finish(:ok),
+  ]
+}
+
+test "setups share a duty only if both the name and the cleanup are the same" {
+  script = parse(`setup a "1" cleanup "X" setup a "2" cleanup "X" setup a "3" cleanup "Y"`)
+  expect script.body
+    == [:set_up(0, command("1", 1)), :set_up(0, command("2", 1)), :set_up(1, command("3", 1))]
+}
+
+test "reads escapes, accents, a byte-order mark and Windows line endings" {
+  expect parse("\u{feff}\r\n" + `do "CÚPULA \"A\\B\""` + "\r\n").body
+    == [:run(command(`CÚPULA "A\B"`, 2))]
+}
+
+test refusal {
+  ""                                     => "accepted"
+  "\nretrun"                             => "2: expected do, setup, hand, block, if, while, break, continue, return or fail"
+  `do SLEW`                              => "1: expected a command in double quotes"
+  "do \"SLEW\ndo \"X\""                  => "1: this command has no closing quote"
+  `do " "`                               => "1: a command can't be blank"
+  "do \"A\tB\""                          => "1: a command can't hold a control character"
+  `do "A\n"`                             => `1: in a command, \ can only come before " or \`
+  `setup "ON" cleanup "OFF"`             => "1: expected a name for what's set up"
+  "setup lamp \"ON\"\n\ndo \"X\""        => "1: expected cleanup, to say what undoes lamp"
+  `hand lamp script`                     => "1: expected to, and the block that takes lamp"
+  `block a {} hand lamp to a`            => "1: no block around this line is named a"
+  `block script {}`                      => "1: a block around this one is already named script"
+  `block a {} block a {}`                => "accepted"
+  `if "Q" do "X"`                        => `1: expected {`
+  "block \{\nblock \{\n}\n"              => `1: this { is never closed`
+  "\n}"                                  => "2: this } has no block to close"
+  "block \{ break\n}"                    => "1: there's no loop around this line"
+  `while "Q" { block a { continue a } }` => "1: a isn't a loop"
+  "return\ndo \"X\""                     => "2: this can never run, as every path has left before it"
+  `if "Q" { return } else { block { fail } } do "X"` =>
+    "1: this can never run, as every path has left before it"
+  `if "Q" { return } while "R" { fail } do "X"` => "accepted"
+}
+
+test "blocks can be nested 1,000 deep" {
+  expect refusal(`block {`.repeat(1000) + "}".repeat(1000)) == "accepted"
+  expect refusal(`block {`.repeat(1001)) == "1: blocks are nested more than 1000 deep"
+}

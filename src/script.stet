@@ -1,0 +1,32 @@
+// A script as its author wrote it, with the names of blocks resolved to their levels.
+
+// How deeply a block is nested. The script itself is level 0.
+pub type Level = Int
+
+// A position in `Script.duties`.
+pub type DutyId = Int
+
+// A promise to clean up. Setups that give the same name and the same cleanup make the same promise.
+pub data Duty { name: Text, cleanup: Text }
+
+pub data Command { text: Text, line: Int }
+
+pub data Script { duties: List<Duty>, body: List<Statement> }
+
+pub data Branch { question: Command, body: List<Statement> }
+
+pub type Statement =
+  | run(Command)
+  | set_up(duty: DutyId, Command)
+  | hand(name: Text, to: Level, line: Int)
+  | block(List<Statement>)
+  | choose(List<Branch>, otherwise: List<Statement>)
+  | repeat(Branch)
+  | break_loop(Level)  // This is the level of the loop's body.
+  | continue_loop(Level)
+  | finish(Outcome)
+
+pub type Outcome = ok | failed
+
+// The reason that a script is refused.
+pub data Mistake { line: Int, message: Text }
