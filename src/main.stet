@@ -2,10 +2,12 @@
 import cli
 import io
 import system
+import ./flow
+import ./ownership
 import ./parser
 import ./script { Mistake }
 
-// Checks the syntax of a telescope script.
+// Checks a telescope script.
 data Options { script: cli.FileOrDash }
 
 Options is cli.Cli { script as "SCRIPT" }
@@ -23,7 +25,7 @@ fn report(exit_code: u8, message: Str) -> u8 { io.report(exit_code, system.unquo
 
 fn main() -> u8 {
   options = cli.read<Options>("closeout") catch e { return cli.report(e) }
-  _ = parser.parse(read_script(options.script)) catch e {
+  _ = ownership.analyze(flow.build(parser.parse(read_script(options.script)))) catch e {
     return match e {
       Mistake(mistake) => report(1, "{options.script.text()}:{mistake.line}: {mistake.message}")
       io.Error(reason) => report(2, "closeout: {reason}")

@@ -1,0 +1,79 @@
+import ./flow as flows
+import ./parser
+
+// Describes what's owed at `do "HERE"`. "a?[0, 1]" means that a may be owed, by level 0 or 1.
+fn owed_here(text: Str) -> Text {
+  flow = flows.build(parser.parse(text))
+  owed = analyze(flow) catch mistake { return "{mistake.line}: {mistake.message}" }
+  id = flow.steps.find_where(step => step is :run(command, _) and command.text == "HERE")
+    else return "accepted"
+  debts = owed[id] else return "unreachable"
+
+  debts
+    .map(debt => {
+      doubt = if debt.is_certain { "" } else { "?" }
+      "{flow.duties[debt.duty].name}{doubt}{debt.holders}"
+    })
+    .join(" ")
+}
+
+const a = `setup a "A" cleanup "a"`
+const b = `setup b "B" cleanup "b"`
+const keep_a = `setup a "A" cleanup "a" hand a to script`
+const keep_b = `setup b "B" cleanup "b" hand b to script`
+const close_a = `block now { hand a to now }`
+const close_b = `block now { hand b to now }`
+const here = `do "HERE"`
+
+fn when(body: Str) -> Text { `if "Q" { ` + body + " }" }
+fn either(yes: Str, no: Str) -> Text { "{when(yes)} else \{ {no} }" }
+fn repeatedly(body: Str) -> Text { `while "Q" { ` + body + " }" }
+
+test "a block holds its setups until it ends, or hands them on" {
+  expect owed_here("{a} block \{ {b} {here} }") == "a[0] b[1]"
+  expect owed_here("{a} block \{ {b} } {here}") == "a[0]"
+  expect owed_here("block \{ {a} {keep_b} } {here}") == "b[0]"
+  expect owed_here("{a} {b} {close_a} {here}") == "b[0]"
+}
+
+test "paths that disagree leave a doubt, and paths that agree don't" {
+  expect owed_here("{when(keep_a)} {here}") == "a?[0]"
+  expect owed_here("{a} {when(close_a)} {here}") == "a?[0]"
+  expect owed_here("block \{ {a} {when("hand a to script")} {here} }") == "a[0, 1]"
+  expect owed_here("block \{ {a} {when("hand a to script")} } {here}") == "a?[0]"
+  expect owed_here("{either(keep_a, keep_a)} {here}") == "a[0]"
+  expect owed_here("{either(keep_a, "return")} {here}") == "a[0]"
+}
+
+test "a later pass of a loop counts as a path" {
+  expect owed_here("{a} {repeatedly("{here} {close_a}")}") == "a?[0]"
+  expect owed_here("{a} {repeatedly("{here} {close_a} break")}") == "a[0]"
+  expect owed_here("{a} {repeatedly("{close_a} {keep_a}")} {here}") == "a[0]"
+}
+
+test "debts stay in the order of their setups" {
+  expect owed_here("block \{ {a} {b} } {b} {a} {here}") == "b[0] a[0]"
+  expect owed_here("{either(keep_b, "{keep_a} {keep_b}")} {here}") == "a?[0] b[0]"
+
+  // The first two paths to meet have one duty each, and only the third shows their order.
+  leaving = "{when("{close_a} break")}\n{when("{close_b} break")}"
+  expect owed_here("{a}\n{b}\n{repeatedly(leaving)} {here}") == "a?[0] b?[0]"
+}
+
+test "a name can't be set up while it may still be owed" {
+  expect owed_here("{when(keep_a)}\n{a}")
+    == "2: a may still be waiting for its cleanup, from line 1"
+  expect owed_here(repeatedly(keep_a)) == "1: a may still be waiting for its cleanup, from line 1"
+  expect owed_here(repeatedly("{keep_a} break")) == "accepted"
+}
+
+test "a hand needs something to hand over" {
+  expect owed_here("block \{ {a} }\nhand a to script")
+    == "2: nothing named a is waiting for its cleanup here"
+  expect owed_here(repeatedly("{close_a} {keep_a}")) == "accepted"
+}
+
+test "paths that meet need one order of setups" {
+  expect owed_here(either("{keep_a}\n{keep_b}", "\n{keep_b}\n{keep_a}"))
+    == "3: can't tell whether a or b is set up first, so use one order on every path"
+}
