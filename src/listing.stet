@@ -1,0 +1,109 @@
+// Prints a sequence. README.md describes the format.
+import ./script { Duty }
+import ./sequence { Flag, Instruction, Sequence, Target }
+
+const comment_column = 56
+
+// Makes names unique by numbering the repeats, as in lamp, lamp.2 and lamp.3.
+type Names { uses: Map<Text, Int> = Map() }
+
+fn Names.unique(edit self, name: Str) -> Text {
+  edit uses = @uses.get_or_insert(name, 0)
+  uses += 1
+  if uses == 1 { name } else { "{name}.{uses}" }
+}
+
+type Printer { duties: [Duty], flag_prefixes: List<Text>, labels: Map<Target, Text> }
+
+pub fn print(sequence: Sequence) -> Text {
+  var names = Names {}
+  printer = Printer {
+    duties: sequence.duties,
+    flag_prefixes: sequence.duties.map(duty => names.unique(duty.name)),
+    labels: labels(sequence),
+  }
+
+  var text = ""
+  for at, instruction in sequence.instructions {
+    if printer.labels.get(at) is some(label) { text.add("{label}:\n") }
+    code = printer.code(at, instruction)
+    text.add(match printer.comment(instruction) {
+      some(comment) => "  {code.pad_end(comment_column)}  # {comment}\n"
+      none => "  {code}\n"
+    })
+  }
+
+  text
+}
+
+// Returns a command as a script spells it.
+pub fn quoted(command: Str) -> Text { `"` + command.replace(`\`, `\\`).replace(`"`, `\"`) + `"` }
+
+fn labels(sequence: Sequence) -> Map<Target, Text> {
+  var is_target = List.filled(sequence.instructions.size, false)
+  for at, instruction in sequence.instructions {
+    if falls_through_on_failure(at, instruction) { continue }
+    for target in instruction.targets() { is_target[target] = true }
+  }
+
+  var names = Names {}, labels = Map<Target, Text>()
+  for at, instruction in sequence.instructions {
+    if is_target[at] {
+      labels[at] = names.unique(label_for(instruction, sequence.duties))
+    }
+  }
+
+  labels
+}
+
+// Once a script is failing, a cleanup goes on the same way whether or not it fails too.
+fn falls_through_on_failure(at: Target, instruction: Instruction) -> Bool {
+  instruction is :clean_up(_, on_failure) and on_failure == at + 1
+}
+
+fn label_for(instruction: Instruction, duties: [Duty]) -> Text {
+  match instruction {
+    :run(command, _) | :set_up(_, command, _) | :ask(command, _, _) => "line_{command.line}"
+    :clean_up(duty, _) => "cleanup_{duties[duty].name}"
+    :write(:owed(duty) | :held_within(duty, _), _) => "note_{duties[duty].name}"
+    :jump_unless(:owed(duty) | :held_within(duty, _), _) => "check_{duties[duty].name}"
+    :jump(_) => "onward"
+    :stop(:ok) => "done"
+    :stop(:failed) => "failed"
+  }
+}
+
+fn Printer.code(self, at: Target, instruction: Instruction) -> Text {
+  match instruction {
+    :run(command, on_failure) | :set_up(_, command, on_failure) =>
+      "send {quoted(command.text)} on-fail {@labels[on_failure]}"
+    :clean_up(duty, on_failure) => {
+      send = "send {quoted(@duties[duty].cleanup)}"
+      if falls_through_on_failure(at, instruction) { return send }
+      "{send} on-fail {@labels[on_failure]}"
+    }
+    :ask(command, on_no, on_failure) =>
+      "ask {quoted(command.text)} on-no {@labels[on_no]} on-fail {@labels[on_failure]}"
+    :write(flag, true) => "set {@flag_name(flag)}"
+    :write(flag, false) => "clear {@flag_name(flag)}"
+    :jump(to) => "jump {@labels[to]}"
+    :jump_unless(flag, to) => "jump {@labels[to]} unless {@flag_name(flag)}"
+    :stop(outcome) => "stop {outcome.name}"
+  }
+}
+
+fn Printer.flag_name(self, flag: Flag) -> Text {
+  match flag {
+    :owed(duty) => "{@flag_prefixes[duty]}.owed"
+    :held_within(duty, level) => "{@flag_prefixes[duty]}.within_{level}"
+  }
+}
+
+fn Printer.comment(self, instruction: Instruction) -> Text? {
+  match instruction {
+    :run(command, _) | :ask(command, _, _) => "line {command.line}"
+    :set_up(duty, command, _) => "line {command.line}, sets up {@duties[duty].name}"
+    :clean_up(duty, _) => "cleans up {@duties[duty].name}"
+    :write(_, _) | :jump(_) | :jump_unless(_, _) | :stop(_) => none
+  }
+}

@@ -1,0 +1,32 @@
+// The flat program that the sequencer runs: commands, flags and jumps.
+import ./script { Command, Duty, DutyId, Level, Outcome }
+
+// A position in `Sequence.instructions`.
+pub type Target = Int
+
+pub type Flag =
+  | owed(DutyId)
+  | held_within(DutyId, Level)  // Its block is at this level or deeper. Only read while it's owed.
+
+// An instruction that doesn't jump or stop goes on to the next one. The sequencer doesn't tell a
+// setup or a cleanup from any other command.
+pub type Instruction =
+  | run(Command, on_failure: Target)
+  | set_up(duty: DutyId, Command, on_failure: Target)
+  | clean_up(duty: DutyId, on_failure: Target)
+  | ask(Command, on_no: Target, on_failure: Target)
+  | write(Flag, Bool)
+  | jump(Target)
+  | jump_unless(Flag, Target)
+  | stop(Outcome)
+
+pub data Sequence { duties: List<Duty>, instructions: List<Instruction> }
+
+// Returns the places that it names, which don't include the next instruction.
+pub fn Instruction.targets(self) -> List<Target> {
+  match self {
+    :run(_, to) | :set_up(_, _, to) | :clean_up(_, to) | :jump(to) | :jump_unless(_, to) => [to]
+    :ask(_, on_no, on_failure) => [on_no, on_failure]
+    :write(_, _) | :stop(_) => []
+  }
+}
