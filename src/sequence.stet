@@ -30,3 +30,15 @@ pub fn Instruction.targets(self) -> List<Target> {
     :write(_, _) | :stop(_) => []
   }
 }
+
+pub fn Instruction.retargeted(self, moved: fn(Target) -> Target) -> Instruction {
+  match self {
+    :run(command, on_failure) => :run(command, moved(on_failure))
+    :set_up(duty, command, on_failure) => :set_up(duty, command, moved(on_failure))
+    :clean_up(duty, on_failure) => :clean_up(duty, moved(on_failure))
+    :ask(command, on_no, on_failure) => :ask(command, moved(on_no), moved(on_failure))
+    :jump(to) => :jump(moved(to))
+    :jump_unless(flag, to) => :jump_unless(flag, moved(to))
+    :write(_, _) | :stop(_) => self
+  }
+}

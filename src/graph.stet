@@ -1,0 +1,38 @@
+// Instructions before they're put in order. The graph never holds two nodes that do the same thing
+// and go to the same places, which is how exits come to share their cleanup paths.
+import ./sequence { Instruction }
+
+// A position in `Graph.nodes`. In a graph, an instruction's targets are these too.
+pub type NodeId = Int
+
+// Only a jump or a stop has no `next`.
+pub data Node { instruction: Instruction, next: NodeId? }
+
+// A node comes after those that it leads to, except for a jump, which closes a loop.
+pub type Graph { pub readonly nodes: List<Node>, ids: Map<Node, NodeId> }
+
+pub fn Graph.new() -> Graph { Graph { nodes: [], ids: Map() } }
+
+// Returns the existing node, if there's one like this.
+pub fn Graph.add(edit self, take instruction: Instruction, next: NodeId?) -> NodeId {
+  node = Node { instruction, next }
+  if @ids.get(node) is some(id) { return id }
+  @ids[node] = @nodes.size
+  @nodes.push(node)
+  @nodes.size - 1
+}
+
+// Adds a jump to a node that doesn't exist yet. Pass it to `aim` once that does.
+pub fn Graph.add_jump(edit self) -> NodeId {
+  id = @nodes.size
+  @nodes.push(Node { instruction: :jump(id), next: none })
+  id
+}
+
+pub fn Graph.aim(edit self, jump: NodeId, to: NodeId) { @nodes[jump].instruction = :jump(to) }
+
+pub fn Node.successors(self) -> List<NodeId> {
+  var successors = @instruction.targets()
+  if @next is some(next) { successors.push(next) }
+  successors
+}
