@@ -25,29 +25,12 @@ fn choose_order(nodes: [Node], start: NodeId) -> List<NodeId> {
   is_needed = find_needed(nodes, start)
   is_failing = find_failing(nodes)
 
-  // Of the nodes that go on to the same one, the last in the script gets to do so with no jump.
-  var leaders = List<NodeId?>.filled(nodes.size, none)
-  for id, node in reverse nodes {
-    if is_needed[id] and node.next is some(next) and is_needed[next] {
-      if is_failing[id] == is_failing[next] { leaders[next] = id }
-    }
-  }
-
-  var heads = List<NodeId>()
-  for id in 0..nodes.size {
-    if is_needed[id] and leaders[id] is none { heads.push(id) }
-  }
-
   var order = List<NodeId>()
-  for head in heads.sorted_by(id => (id != start, is_failing[id], -id)) {
-    var id = head
-    order.push(id)
-    while nodes[id].next is some(next) and leaders[next] == id {
-      id = next
-      order.push(id)
-    }
+  for id in 0..nodes.size {
+    if is_needed[id] { order.push(id) }
   }
 
+  order.sort_by(id => (id != start, is_failing[id], -id))
   order
 }
 

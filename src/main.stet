@@ -2,33 +2,57 @@
 import cli
 import io
 import system
-import ./flow
-import ./ownership
-import ./parser
+import ./compiler
+import ./listing
 import ./script { Mistake }
+import ./sequence { Sequence }
 
-// Checks a telescope script.
-data Options { script: cli.FileOrDash }
+// Compiles a telescope script's scoped cleanup into plain commands, flags and jumps.
+type Action =
+  | compile(script: cli.FileOrDash)  // print the flat sequence
 
-Options is cli.Cli { script as "SCRIPT" }
+Action is cli.Cli
+
+// Why a run ends early, with the message for the user.
+type Failure = bad_script(Text) | bad_request(Text) | output_lost(Text)
 
 fn read_script(file: cli.FileOrDash) -> Text {
-  bytes = io.reader_or_stdin(file.path()).read_all()
+  bytes = io.reader_or_stdin(file.path()).read_all() catch e { fail Failure.bad_request("{e}") }
   bytes.utf8() else {
     lines = bytes.split('\n').list()
     index = lines.find_where(line => line.utf8() is none) else panic("some line isn't UTF-8")
-    fail Mistake { line: index + 1, message: "this line isn't UTF-8" }
+    fail bad_script(file, Mistake { line: index + 1, message: "this line isn't UTF-8" })
+  }
+}
+
+fn bad_script(file: cli.FileOrDash, mistake: Mistake) -> Failure {
+  :bad_script("{file.text()}:{mistake.line}: {mistake.message}")
+}
+
+fn compile_file(file: cli.FileOrDash) -> Sequence {
+  text = read_script(file)
+  compiler.compile(text) catch mistake { fail bad_script(file, mistake) }
+}
+
+fn print(text: Str) {
+  io.with_stdout(add => add(text)) catch e { fail Failure.output_lost("{e}") }
+}
+
+fn run(action: Action) {
+  match action {
+    :compile(file) => print(listing.print(compile_file(file)))
   }
 }
 
 fn report(exit_code: u8, message: Str) -> u8 { io.report(exit_code, system.unquoted_line(message)) }
 
 fn main() -> u8 {
-  options = cli.read<Options>("closeout") catch e { return cli.report(e) }
-  _ = ownership.analyze(flow.build(parser.parse(read_script(options.script)))) catch e {
-    return match e {
-      Mistake(mistake) => report(1, "{options.script.text()}:{mistake.line}: {mistake.message}")
-      io.Error(reason) => report(2, "closeout: {reason}")
+  action = cli.read<Action>("closeout") catch e { return cli.report(e) }
+  run(action) catch failure {
+    return match failure {
+      :bad_script(message) => report(1, message)
+      :bad_request(message) => report(2, "closeout: {message}")
+      :output_lost(message) => report(3, "closeout: the output is incomplete: {message}")
     }
   }
 

@@ -71,13 +71,18 @@ fn debts_after(step: Step, debts: Debts, duties: [Duty]) -> Debts {
       if duties[debt.duty].name != name { return debt }
       Frozen.of(Debt { ..debt.value, holders: [to] })
     })
-    :leave(level, _) => debts.filter(debt => debt.may_outlive(level)).map(debt => {
-      if not debt.may_fall_due(level) { return debt }
-      holders = debt.holders.filter(holder => holder < level)
-      Frozen.of(Debt { ..debt.value, is_certain: false, holders })
-    })
+    :leave(level, _) => after_leaving(debts, level)
     :run(_, _) | :ask(_, _, _) | :go_around(_) | :stop(_) => debts
   }
+}
+
+// Returns what's still owed once the block at this level has been left.
+pub fn after_leaving(debts: [Frozen<Debt>], level: Level) -> Debts {
+  debts.filter(debt => debt.may_outlive(level)).map(debt => {
+    if not debt.may_fall_due(level) { return debt }
+    holders = debt.holders.filter(holder => holder < level)
+    Frozen.of(Debt { ..debt.value, is_certain: false, holders })
+  })
 }
 
 // Returns what's owed where two paths meet, in an order that agrees with both.

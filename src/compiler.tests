@@ -1,0 +1,59 @@
+import ./listing
+
+// Returns the listing on one line, with no comments.
+fn compiled(script: Str) -> Text {
+  listing.print(compile(script))
+    .lines()
+    .map(line => line.cut('#').0.trim())
+    .join("; ")
+    .replace(":;", ":")
+    .replace(`"`, "")
+}
+
+const a = `setup a "A+" cleanup "A-"`
+const b = `setup b "B+" cleanup "B-"`
+
+test "an empty script stops" { expect compiled("") == "stop ok" }
+
+test "failures share one ladder, which each joins at what it owes" {
+  expect compiled("{a} {b} do \"X\"")
+    == "send A+ on-fail failed; send B+ on-fail cleanup_a; send X on-fail cleanup_b; "
+      + "send B- on-fail cleanup_a; send A- on-fail failed; stop ok; "
+      + "cleanup_b: send B-; cleanup_a: send A-; failed: stop failed"
+}
+
+test "returns share the path of the script's end, and fail shares that of a failed command" {
+  expect compiled(a + ` if "P" { return } if "Q" { fail } do "X"`)
+    == "send A+ on-fail failed; ask P on-no line_1 on-fail cleanup_a.2; jump cleanup_a; "
+      + "line_1: ask Q on-no line_1.2 on-fail cleanup_a.2; jump cleanup_a.2; "
+      + "line_1.2: send X on-fail cleanup_a.2; cleanup_a: send A- on-fail failed; stop ok; "
+      + "cleanup_a.2: send A-; failed: stop failed"
+}
+
+test "a loop has one cleanup path for going around, and one for leaving" {
+  exits = ` if "P" { break } if "Q" { continue } `.repeat(5)
+  sequence = compiled(`while "MORE" { ` + a + exits + "}")
+  expect sequence.count("send A- on-fail") == 2 and sequence.count("send A-;") == 1
+}
+
+test "a duty that's handed over on every path needs no flag" {
+  script = """
+    if "Q" \{ setup a "NEON" cleanup "A-" hand a to script }
+    else \{ setup a "ARGON" cleanup "A-" hand a to script }
+    """
+  expect compiled(script)
+    == "ask Q on-no line_2 on-fail failed; send NEON on-fail failed; jump cleanup_a; "
+      + "line_2: send ARGON on-fail failed; cleanup_a: send A- on-fail failed; stop ok; "
+      + "failed: stop failed"
+}
+
+test "only the duty that paths disagree about gets a flag" {
+  sequence = compiled(a + ` if "Q" { ` + b + ` hand b to script } do "X"`)
+  expect sequence.contains("unless b.owed") and not sequence.contains("a.owed")
+  expect not sequence.contains("within")
+}
+
+test "an exit that leaves every block that may hold a duty needs no flag" {
+  sequence = compiled(`block { ` + a + ` if "Q" { hand a to script } do "X" return }`)
+  expect not sequence.contains("unless") and not sequence.contains("set ")
+}
