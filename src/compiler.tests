@@ -57,3 +57,15 @@ test "an exit that leaves every block that may hold a duty needs no flag" {
   sequence = compiled(`block { ` + a + ` if "Q" { hand a to script } do "X" return }`)
   expect not sequence.contains("unless") and not sequence.contains("set ")
 }
+
+test "a flag is only written where a later jump can read it" {
+  expect compiled(`if "Q" { ` + a + ` hand a to script } do "X"`)
+    == "clear a.owed; ask Q on-no line_1 on-fail failed; send A+ on-fail failed; set a.owed; "
+      + "line_1: send X on-fail check_a; jump done unless a.owed; send A- on-fail failed; "
+      + "done: stop ok; check_a: jump failed unless a.owed; send A-; failed: stop failed"
+}
+
+test "a flag that a later pass reads is cleared by the cleanup" {
+  sequence = compiled(a + ` while "MORE" { block now { hand a to now } }`)
+  expect sequence.contains("unless a.owed; clear a.owed; send A-")
+}
