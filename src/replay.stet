@@ -1,0 +1,70 @@
+// Runs a sequence as the sequencer would, against an instrument that fails where it's told to.
+import ./script { Outcome }
+import ./sequence { Flag, Instruction, Sequence }
+
+pub data Plan {
+  failing_steps: Set<Int> = Set(),  // The first command that's sent is step 1.
+  failing_commands: Set<Text> = Set(),
+  answers: Map<Text, List<Bool>> = Map(),  // When a question's answers run out, it gets a no.
+  leftover_flags: Set<Flag> = Set(),       // An earlier script left these set.
+}
+
+pub type Reply = ok | yes | no | failed
+
+// A command that was sent.
+pub data Event { instruction: Instruction, command: Text, reply: Reply }
+
+pub data Run { events: List<Event>, outcome: Outcome }
+
+type Instrument { plan: read Plan, steps: Int = 0, times_asked: Map<Text, Int> = Map() }
+
+// Returns whether the command succeeds.
+fn Instrument.send(edit self, command: Str) -> Bool {
+  @steps += 1
+  not @plan.failing_steps.has(@steps) and not @plan.failing_commands.has(command)
+}
+
+fn Instrument.ask(edit self, question: Str) -> Reply {
+  if not @send(question) { return :failed }
+  edit times = @times_asked.get_or_insert(question, 0)
+  answer = @plan.answers.get(question)?.get(times)
+  times += 1
+  if answer == true { :yes } else { :no }
+}
+
+// This ends because each pass of a loop needs a yes, and a plan has only so many.
+pub fn replay(sequence: Sequence, plan: Plan) -> Run {
+  var instrument = Instrument { plan }, flags = copy plan.leftover_flags
+  var events = List<Event>(), at = 0
+  loop {
+    instruction = sequence.instructions[at]
+    at += 1
+    match instruction {
+      :run(command, on_failure) | :set_up(_, command, on_failure) => {
+        is_ok = instrument.send(command.text)
+        events.push(Event { instruction, command: command.text, reply: reply_of(is_ok) })
+        if not is_ok { at = on_failure }
+      }
+      :clean_up(duty, on_failure) => {
+        command = sequence.duties[duty].cleanup
+        is_ok = instrument.send(command)
+        events.push(Event { instruction, command, reply: reply_of(is_ok) })
+        if not is_ok { at = on_failure }
+      }
+      :ask(question, on_no, on_failure) => {
+        reply = instrument.ask(question.text)
+        events.push(Event { instruction, command: question.text, reply })
+        if reply == :no { at = on_no } else if reply == :failed { at = on_failure }
+      }
+      :write(flag, true) => _ = flags.add(flag)
+      :write(flag, false) => _ = flags.swap_remove(flag)
+      :jump(to) => at = to
+      :jump_unless(flag, to) => if not flags.has(flag) { at = to }
+      :stop(outcome) => return Run { events, outcome }
+    }
+  }
+}
+
+fn reply_of(is_ok: Bool) -> Reply {
+  if is_ok { :ok } else { :failed }
+}

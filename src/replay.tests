@@ -1,0 +1,50 @@
+import ./compiler
+
+const night: Str = embed "../examples/night.obs"
+
+// Returns the commands that were sent, with a ! after each one that failed.
+fn sent(script: Str, plan: Plan) -> Text {
+  run = replay(compiler.compile(script), plan)
+  commands = run.events.map(event => event.command + if event.reply == :failed { "!" } else { "" })
+  "{commands.join(", ")} -> {run.outcome.name}"
+}
+
+fn failing(steps: [Int]) -> Plan { Plan { failing_steps: Set.of(steps) } }
+
+const three = `setup a "A+" cleanup "A-" setup b "B+" cleanup "B-" setup c "C+" cleanup "C-" do "X"`
+
+test "a failed setup gets no cleanup, and the earlier ones get theirs" {
+  expect sent(three, Plan {}) == "A+, B+, C+, X, C-, B-, A- -> ok"
+  expect sent(three, failing([1])) == "A+! -> failed"
+  expect sent(three, failing([3])) == "A+, B+, C+!, B-, A- -> failed"
+}
+
+test "a failing cleanup isn't repeated, and doesn't skip the others" {
+  expect sent(three, failing([5])) == "A+, B+, C+, X, C-!, B-, A- -> failed"
+  expect sent(three, failing([4, 5, 6, 7])) == "A+, B+, C+, X!, C-!, B-!, A-! -> failed"
+  expect sent(three, Plan { failing_commands: Set.of(["A-"]) })
+    == "A+, B+, C+, X, C-, B-, A-! -> failed"
+}
+
+test "a handed duty is cleaned up by its new block, in just the passes that handed it on" {
+  answers = Map.of_pairs<Text, List<Bool>>([
+    ("MORE TARGETS", [true, true, true]),
+    ("NEEDS REFERENCE", [true, false]),
+    ("CLOUDS", [false, false, true]),
+  ])
+  start = "MORE TARGETS, ARC LAMP ON, EXPOSE ARC, CLOUDS"
+
+  expect sent(night, Plan { answers })
+    == [
+      "SHUTTER OPEN",
+      "{start}, NEEDS REFERENCE, EXPOSE TARGET, ARC LAMP OFF",
+      "{start}, NEEDS REFERENCE, ARC LAMP OFF, EXPOSE TARGET",
+      "{start}, ARC LAMP OFF",
+      "PARK, SHUTTER CLOSE -> ok",
+    ].join(", ")
+}
+
+test "a flag that an earlier script left set causes no cleanup" {
+  script = `if "Q" { setup a "A+" cleanup "A-" hand a to script }`
+  expect sent(script, Plan { leftover_flags: Set.of([Flag.owed(0)]) }) == "Q -> ok"
+}
