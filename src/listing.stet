@@ -27,7 +27,7 @@ pub fn print(sequence: Sequence) -> Text {
   for at, instruction in sequence.instructions {
     if printer.labels.get(at) is some(label) { text.add("{label}:\n") }
     code = printer.code(at, instruction)
-    text.add(match printer.comment(instruction) {
+    text.add(match purpose(instruction, sequence.duties) {
       some(comment) => "  {code.pad_end(comment_column)}  # {comment}\n"
       none => "  {code}\n"
     })
@@ -99,11 +99,12 @@ fn Printer.flag_name(self, flag: Flag) -> Text {
   }
 }
 
-fn Printer.comment(self, instruction: Instruction) -> Text? {
+// Says where a command comes from. Returns none for any other instruction.
+pub fn purpose(instruction: Instruction, duties: [Duty]) -> Text? {
   match instruction {
     :run(command, _) | :ask(command, _, _) => "line {command.line}"
-    :set_up(duty, command, _) => "line {command.line}, sets up {@duties[duty].name}"
-    :clean_up(duty, _) => "cleans up {@duties[duty].name}"
+    :set_up(duty, command, _) => "line {command.line}, sets up {duties[duty].name}"
+    :clean_up(duty, _) => "cleans up {duties[duty].name}"
     :write(_, _) | :jump(_) | :jump_unless(_, _) | :stop(_) => none
   }
 }

@@ -4,12 +4,16 @@ import io
 import system
 import ./compiler
 import ./listing
+import ./rehearsal { Rehearsal }
+import ./replay
 import ./script { Mistake }
 import ./sequence { Sequence }
+import ./transcript
 
 // Compiles a telescope script's scoped cleanup into plain commands, flags and jumps.
 type Action =
-  | compile(script: cli.FileOrDash)  // print the flat sequence
+  | compile(script: cli.FileOrDash)            // print the flat sequence
+  | replay(script: cli.FileOrDash, Rehearsal)  // run the sequence, and print each command it sends
 
 Action is cli.Cli
 
@@ -38,9 +42,17 @@ fn print(text: Str) {
   io.with_stdout(add => add(text)) catch e { fail Failure.output_lost("{e}") }
 }
 
+fn rehearse(sequence: Sequence, rehearsal: Rehearsal) {
+  plan = rehearsal.plan(sequence) catch e { fail Failure.bad_request(e.message) }
+  result = replay.replay(sequence, plan)
+  print(transcript.print(result, sequence.duties))
+  rehearsal.check_failures_happened(result) catch e { fail Failure.bad_request(e.message) }
+}
+
 fn run(action: Action) {
   match action {
     :compile(file) => print(listing.print(compile_file(file)))
+    :replay(file, rehearsal) => rehearse(compile_file(file), rehearsal)
   }
 }
 
