@@ -69,3 +69,7 @@ test "a flag that a later pass reads is cleared by the cleanup" {
   sequence = compiled(a + ` while "MORE" { block now { hand a to now } }`)
   expect sequence.contains("unless a.owed; clear a.owed; send A-")
 }
+
+test "the way into a loop shares a path with the way around it" {
+  expect compiled("block \{ {a} }\nwhile \"MORE\" \{ {a} }").count("send A-") == 1
+}

@@ -3,13 +3,15 @@ import ./graph { Node, NodeId }
 import ./sequence { Instruction, Target }
 
 pub fn lay_out(nodes: [Node], start: NodeId) -> List<Instruction> {
-  order = choose_order(nodes, start)
+  order = choose_order(nodes, past_jump(nodes, start))
 
   var instructions = List<Instruction>(), places = Map<NodeId, Target>()
   for i, id in order {
     places[id] = instructions.size
     instructions.push(nodes[id].instruction)
-    if nodes[id].next is some(next) and order.get(i + 1) != next { instructions.push(:jump(next)) }
+    if nodes[id].next is some(next) and order.get(i + 1) != past_jump(nodes, next) {
+      instructions.push(:jump(next))
+    }
   }
 
   instructions.map(instruction => instruction.retargeted(id => places[past_jump(nodes, id)]))

@@ -17,15 +17,23 @@ type Lowering {
 pub fn lower(flow: Flow, owed: [Debts?]) -> (Graph, NodeId) {
   flags = needed_flags(flow, owed)
   var lowering = Lowering { duties: flow.duties, flags }
+  var loop_jumps = Map<StepId, NodeId>()
   for id, step in flow.steps {
-    entry: NodeId? = if owed[id] is some(debts) { lowering.step(step, debts) } else { none }
-    lowering.entries.push(entry)
-  }
-
-  for id, step in flow.steps {
-    if step is :go_around(question) and lowering.entries[id] is some(jump) {
-      lowering.graph.aim(jump, lowering.entry(question))
+    debts = owed[id] else {
+      lowering.entries.push(none)
+      continue
     }
+
+    var entry = lowering.step(step, debts)
+    if step is :go_around(question) { loop_jumps[question] = entry }
+
+    // A loop is entered by the jump that closes it, so a path into it can be one that goes around.
+    if loop_jumps.get(id) is some(jump) {
+      lowering.graph.aim(jump, entry)
+      entry = jump
+    }
+
+    lowering.entries.push(entry)
   }
 
   // An earlier script may have left a flag set.
