@@ -1,0 +1,121 @@
+// What a script and a printed sequence mean, worked out the plain way. None of this calls the code
+// that it's compared with.
+import ./samples { Body, Exit, Piece }
+
+// An instrument that notes each command and its reply.
+pub data Bench { failing_steps: List<Int>, answers: Map<Text, List<Bool>>, log: List<Text> = [] }
+
+type Reply = ok | yes | no | failed
+
+fn Bench.send(edit self, command: Str) -> Reply {
+  reply: Reply = if @failing_steps.has(@log.size + 1) {
+    :failed
+  } else if not command.starts_with("ASK") {
+    :ok
+  } else if edit @answers.get(command) is some(left) and not left.is_empty() and left.remove(0) {
+    :yes
+  } else {
+    :no
+  }
+
+  @log.push("{command}: {reply.name}")
+  reply
+}
+
+pub data Promise { name: Text, cleanup: Text, holder: Int }
+
+// Runs a script with a stack of promises, as a language with `defer` would.
+type Interpreter { bench: Bench, promises: List<Promise> = [] }
+
+pub fn interpret(script: Body, take bench: Bench) -> List<Text> {
+  var interpreter = Interpreter { bench }
+  exit = interpreter.body(script, 0)
+  interpreter.bench.log + [if exit == :abort { "stop failed" } else { "stop ok" }]
+}
+
+// Returns none if control goes on to the next piece. An exit has done its cleanups when it returns.
+fn Interpreter.body(edit self, body: Body, level: Int) -> Exit? {
+  for piece in body.pieces {
+    if @piece(piece, level) is some(exit) { return exit }
+  }
+
+  if @clean_up_from(level) { none } else { @take_exit(:abort) }
+}
+
+fn Interpreter.piece(edit self, piece: Piece, level: Int) -> Exit? {
+  match piece {
+    :work(id) => if @bench.send("WORK {id}") == :failed { return @take_exit(:abort) }
+    :setup(id, name, cleanup) => {
+      if @bench.send("ON {id}") == :failed { return @take_exit(:abort) }
+      @promises.push(Promise { name, cleanup, holder: level })
+    }
+    :hand(_, name, to) => for edit promise in @promises {
+      if promise.name == name { promise.holder = to }
+    }
+    :block(body) => return @body(body, level + 1)
+    :choice(id, yes, no) => return match @bench.send("ASK {id}") {
+      :failed => @take_exit(:abort)
+      :yes => @body(yes, level + 1)
+      else => @body(no, level + 1)
+    }
+    :repeat(id, body) => loop {
+      reply = @bench.send("ASK {id}")
+      if reply == :failed { return @take_exit(:abort) }
+      if reply == :no { break }
+      exit = @body(body, level + 1) else continue
+      if exit == :break_from(level + 1) { break }
+      if exit != :continue_in(level + 1) { return exit }
+    }
+    :exit(_, exit) => return @take_exit(exit)
+  }
+
+  none
+}
+
+fn Interpreter.take_exit(edit self, exit: Exit) -> Exit {
+  if @clean_up_from(level_left_by(exit)) { exit } else { @take_exit(:abort) }
+}
+
+pub fn level_left_by(exit: Exit) -> Int {
+  if exit is :break_from(level) | :continue_in(level) { level } else { 0 }
+}
+
+// Returns false as soon as a cleanup fails.
+fn Interpreter.clean_up_from(edit self, level: Int) -> Bool {
+  while @promises.find_last_where(promise => promise.holder >= level) is some(index) {
+    promise = @promises.remove(index)
+    if @bench.send(promise.cleanup) == :failed { return false }
+  }
+
+  true
+}
+
+// Runs a sequence from its text alone, as README.md describes it. Reading a flag that hasn't been
+// written is a panic.
+pub fn run_listing(listing: Str, take bench: Bench) -> List<Text> {
+  lines = listing.lines().map(line => line.cut('#').0.trim())
+  var flags = Map<Text, Bool>(), at = 0
+  loop {
+    line = lines[at]
+    at += 1
+
+    var label: Str? = none
+    if line.split('"').list() is [_, command, clauses] {
+      words = clauses.words().list()
+      reply = bench.send(command)
+      clause = if reply == :failed { "on-fail" } else { "on-{reply.name}" }
+      if words.find(clause) is some(index) { label = words[index + 1] }
+    } else {
+      match line.words().list() {
+        ["stop", _] => return bench.log + [line]
+        ["set", flag] => flags[flag] = true
+        ["clear", flag] => flags[flag] = false
+        ["jump", to] => label = to
+        ["jump", to, "unless", flag] => if not flags[flag] { label = to }
+        else => if not line.ends_with(":") { panic("unknown instruction") }
+      }
+    }
+
+    if label is some(name) { at = lines.find("{name}:") else panic("unknown label") }
+  }
+}
