@@ -7,6 +7,7 @@ pub data Debt {
   duty: DutyId,
   is_certain: Bool,      // It's owed on every path.
   holders: List<Level>,  // The blocks that hold it on some path, outermost first.
+  older: Set<DutyId>,    // The other debts that were set up before it, on some path.
   line: Int,             // The first line that may have set it up.
 }
 
@@ -65,7 +66,9 @@ fn debts_after(step: Step, debts: Debts, duties: [Duty]) -> Debts {
         fail Mistake { line: command.line, message }
       }
 
-      debts + [Frozen.of(Debt { duty, is_certain: true, holders: [holder], line: command.line })]
+      older = Set.of(debts.map(debt => debt.duty))
+      debt = Debt { duty, is_certain: true, holders: [holder], older, line: command.line }
+      debts + [Frozen.of(debt)]
     }
     :hand(name, to, _, _) => debts.map(debt => {
       if duties[debt.duty].name != name { return debt }
@@ -78,46 +81,71 @@ fn debts_after(step: Step, debts: Debts, duties: [Duty]) -> Debts {
 
 // Returns what's still owed once the block at this level has been left.
 pub fn after_leaving(debts: [Frozen<Debt>], level: Level) -> Debts {
-  debts.filter(debt => debt.may_outlive(level)).map(debt => {
-    if not debt.may_fall_due(level) { return debt }
-    holders = debt.holders.filter(holder => holder < level)
-    Frozen.of(Debt { ..debt.value, is_certain: false, holders })
-  })
-}
-
-// Returns what's owed where two paths meet, in an order that agrees with both.
-fn merge(left: Debts, right: Debts, duties: [Duty]) -> Debts {
-  if left == right { return left }
-  in_left = Set.of(left.map(debt => debt.duty))
-  in_right = Set.of(right.map(debt => debt.duty))
-
-  var merged = Debts(), i = 0, j = 0
-  while i < left.size and j < right.size {
-    (a, b) = (left[i], right[j])
-    if a.duty == b.duty {
-      merged.push(if a == b { a } else { Frozen.of(on_both_paths(a.value, b.value)) })
-      i += 1
-      j += 1
-    } else if not in_right.has(a.duty) and (in_left.has(b.duty) or a.line <= b.line) {
-      merged.push(on_one_path(a))
-      i += 1
-    } else if not in_left.has(b.duty) {
-      merged.push(on_one_path(b))
-      j += 1
+  var remaining = Debts(), settled = Set<DutyId>()
+  for debt in debts {
+    if not debt.may_outlive(level) {
+      settled.add(debt.duty)
+    } else if debt.may_fall_due(level) or settled.any(duty => debt.older.has(duty)) {
+      remaining.push(Frozen.of(Debt {
+        ..debt.value,
+        is_certain: debt.is_certain and not debt.may_fall_due(level),
+        holders: debt.holders.filter(holder => holder < level),
+        older: debt.older.difference(settled),
+      }))
     } else {
-      names = "{duties[a.duty].name} or {duties[b.duty].name}"
-      message = "can't tell whether {names} is set up first, so use one order on every path"
-      fail Mistake { line: max(a.line, b.line), message }
+      remaining.push(debt)
     }
   }
 
-  merged + left[i..].map(on_one_path) + right[j..].map(on_one_path)
+  remaining
 }
 
-fn on_both_paths(a: Debt, b: Debt) -> Debt {
+// Returns what's owed where two paths meet.
+fn merge(left: Debts, right: Debts, duties: [Duty]) -> Debts {
+  if left == right { return left }
+
+  var unmatched = Map.of(right, debt => (debt.duty, debt)), merged = Debts()
+  for debt in left {
+    merged.push(match unmatched.swap_remove(debt.duty) {
+      some(other) => if debt == other { debt } else { on_both_paths(debt.value, other.value) }
+      none => on_one_path(debt)
+    })
+  }
+
+  oldest_first(merged + unmatched.values().map(on_one_path), duties)
+}
+
+// Finds an order that agrees with every path. Debts that are never owed together go by their lines.
+fn oldest_first(debts: Debts, duties: [Duty]) -> Debts {
+  var waiting = debts.sorted_by(debt => (debt.line, debt.duty))
+  var ordered = Debts(), placed = Set<DutyId>()
+  while not waiting.is_empty() {
+    next =
+      waiting.find_where(debt => placed.has_all(debt.older)) else fail no_order(waiting, duties)
+    placed.add(waiting[next].duty)
+    ordered.push(waiting.remove(next))
+  }
+
+  ordered
+}
+
+fn no_order(waiting: Debts, duties: [Duty]) -> Mistake {
+  tangled = waiting.filter(debt => waiting.any(other => other.older.has(debt.duty)))
+  names = tangled.map(debt => duties[debt.duty].name).join(", ")
+  message = "paths that meet have set these up in different orders: {names}"
+  Mistake { line: tangled[0].line, message }
+}
+
+fn on_both_paths(a: Debt, b: Debt) -> Frozen<Debt> {
   var holders = (a.holders + b.holders).sorted()
   holders.dedup()
-  Debt { ..a, is_certain: a.is_certain and b.is_certain, holders, line: min(a.line, b.line) }
+  Frozen.of(Debt {
+    duty: a.duty,
+    is_certain: a.is_certain and b.is_certain,
+    holders,
+    older: a.older.union(b.older),
+    line: min(a.line, b.line),
+  })
 }
 
 fn on_one_path(debt: Frozen<Debt>) -> Frozen<Debt> {

@@ -75,5 +75,15 @@ test "a hand needs something to hand over" {
 
 test "paths that meet need one order of setups" {
   expect owed_here(either("{keep_a}\n{keep_b}", "\n{keep_b}\n{keep_a}"))
-    == "3: can't tell whether a or b is set up first, so use one order on every path"
+    == "1: paths that meet have set these up in different orders: a, b"
+}
+
+test "two duties that haven't been owed together don't have an order yet" {
+  expect owed_here("{either(either(keep_a, keep_b), "{keep_b} {keep_a}")} {here}") == "b?[0] a?[0]"
+  expect owed_here("{either("{keep_a} {keep_b} {close_a}", "{keep_b} {keep_a}")} {here}")
+    == "b[0] a?[0]"
+
+  // The fault here is that b is set up again, and not that it comes before a on the second pass.
+  expect owed_here(repeatedly("block c \{ {either("{a} hand a to c", "\n{keep_b}")} }"))
+    == "2: b may still be waiting for its cleanup, from line 2"
 }
