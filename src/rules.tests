@@ -3,6 +3,7 @@ import random
 import ./compiler
 import ./listing
 import ./model { Bench }
+import ./paths
 import ./replay { Plan }
 import ./samples
 import ./sequence { Sequence, Target }
@@ -67,4 +68,55 @@ test "no two instructions do the same thing and go on to the same places" (seed:
       expect seen.add("{instruction.retargeted(to => past_jumps(sequence, to))} {next}")
     }
   }
+}
+
+test "a duty has a flag exactly when paths disagree about it" (seed: u32) {
+  set_time_limit(120s)
+  for script_seed in seeds_from(seed) {
+    script = samples.make_up(script_seed)
+    sequence = compiler.compile(script.source()) catch _ { continue }
+
+    var flagged = Set<(Text, Text)>()
+    for instruction in sequence.instructions {
+      if instruction is :write(flag, _) | :jump_unless(flag, _) {
+        (:owed(duty) | :held_within(duty, _)) = flag
+        flagged.add((sequence.duties[duty].name, sequence.duties[duty].cleanup))
+      }
+    }
+
+    expect flagged == paths.survey(script).disputed()
+  }
+}
+
+test "a script is only refused for a fault that it has" (seed: u32) {
+  set_time_limit(120s)
+  for script_seed in seeds_from(seed) {
+    script = samples.make_up(script_seed)
+    survey = paths.survey(script)
+    _ = compiler.compile(script.source()) catch mistake {
+      expect match mistake.message.words().list() {
+        [_, "may", "still", ..] => survey.sets_up_twice
+        ["nothing", "named", ..] => survey.has_empty_hand()
+        ["paths", "that", "meet", ..] => {
+          names = (mistake.message.cut(':').1 else "").split(',').map(name => name.trim())
+          names.all(name => names.any(older => survey.orders.has((older, name))))
+        }
+        else => false
+      }
+
+      continue
+    }
+
+    expect not survey.sets_up_twice and not survey.has_empty_hand()
+  }
+}
+
+test "most made-up scripts compile, and many of those need each kind of flag" {
+  listings = List.filled_by(200, seed => {
+    listing.print(compiler.compile(samples.make_up(seed).source())) catch _ { "" }
+  })
+
+  expect listings.count(text => not text.is_empty()) > 120
+  expect listings.count(text => text.contains(".owed")) > 40
+  expect listings.count(text => text.contains(".within")) > 20
 }
