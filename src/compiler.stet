@@ -6,10 +6,13 @@ import ./ownership
 import ./parser
 import ./pruning
 import ./sequence { Sequence }
+import ./verifier { Verified }
 
-pub fn compile(text: Str) -> Sequence {
+pub fn compile(text: Str) -> Verified {
   flow = flows.build(parser.parse(text))
   (draft, draft_start) = lowering.lower(flow, ownership.analyze(flow))
   (graph, start) = pruning.without_dead_writes(draft.nodes, draft_start)
-  Sequence { duties: flow.duties, instructions: layout.lay_out(graph.nodes, start) }
+  instructions = layout.lay_out(graph.nodes, start)
+  verifier.verify(Sequence { duties: flow.duties, instructions })
+    else panic("the compiler has a bug: its sequence could miss or repeat a cleanup")
 }

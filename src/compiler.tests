@@ -2,7 +2,7 @@ import ./listing
 
 // Returns the listing on one line, with no comments.
 fn compiled(script: Str) -> Text {
-  listing.print(compile(script))
+  listing.print(compile(script).sequence)
     .lines()
     .map(line => line.cut('#').0.trim())
     .join("; ")

@@ -35,7 +35,7 @@ fn bad_script(file: cli.FileOrDash, mistake: Mistake) -> Failure {
 
 fn compile_file(file: cli.FileOrDash) -> Sequence {
   text = read_script(file)
-  compiler.compile(text) catch mistake { fail bad_script(file, mistake) }
+  (compiler.compile(text).sequence) catch mistake { fail bad_script(file, mistake) }
 }
 
 fn print(text: Str) {

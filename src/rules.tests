@@ -36,7 +36,7 @@ test "the script, its listing and its replay agree, whichever commands fail" (se
   set_time_limit(120s)
   for script_seed in seeds_from(seed) {
     script = samples.make_up(script_seed)
-    sequence = compiler.compile(script.source()) catch _ { continue }
+    sequence = (compiler.compile(script.source()).sequence) catch _ { continue }
     text = listing.print(sequence)
 
     var rng = random.new(script_seed)
@@ -60,7 +60,10 @@ fn past_jumps(sequence: Sequence, at: Target) -> Target {
 
 test "no two instructions do the same thing and go on to the same places" (seed: u32) {
   for script_seed in seeds_from(seed) {
-    sequence = compiler.compile(samples.make_up(script_seed).source()) catch _ { continue }
+    sequence = (compiler.compile(samples.make_up(script_seed).source()).sequence) catch _ {
+      continue
+    }
+
     var seen = Set<Text>()
     for at, instruction in sequence.instructions {
       if instruction is :jump(_) { continue }
@@ -74,7 +77,7 @@ test "a duty has a flag exactly when paths disagree about it" (seed: u32) {
   set_time_limit(120s)
   for script_seed in seeds_from(seed) {
     script = samples.make_up(script_seed)
-    sequence = compiler.compile(script.source()) catch _ { continue }
+    sequence = (compiler.compile(script.source()).sequence) catch _ { continue }
 
     var flagged = Set<(Text, Text)>()
     for instruction in sequence.instructions {
@@ -113,7 +116,7 @@ test "a script is only refused for a fault that it has" (seed: u32) {
 
 test "most made-up scripts compile, and many of those need each kind of flag" {
   listings = List.filled_by(200, seed => {
-    listing.print(compiler.compile(samples.make_up(seed).source())) catch _ { "" }
+    listing.print(compiler.compile(samples.make_up(seed).source()).sequence) catch _ { "" }
   })
 
   expect listings.count(text => not text.is_empty()) > 120

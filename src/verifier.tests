@@ -1,0 +1,47 @@
+import ./script { Command, Duty }
+
+const on = Command { text: "ON", line: 1 }
+const wanted = Command { text: "WANTED", line: 1 }
+
+fn passes(instructions: [Instruction]) -> Bool {
+  verify(Sequence { duties: [Duty { name: "lamp", cleanup: "OFF" }], instructions }) is not none
+}
+
+const sound: List<Instruction> = [
+  :write(:owed(0), false),
+  :ask(wanted, 4, 7),
+  :set_up(0, on, 7),
+  :write(:owed(0), true),
+  :jump_unless(:owed(0), 6),
+  :clean_up(0, 7),
+  :stop(:ok),
+  :stop(:failed),
+]
+
+fn passes_with(at: Target, instruction: Instruction) -> Bool {
+  var instructions = copy sound
+  instructions[at] = instruction
+  passes(instructions)
+}
+
+test "a sound sequence passes" { expect passes(sound) }
+
+test "a missed cleanup is caught" {
+  expect not passes_with(3, :jump(4))
+  expect not passes_with(5, :jump(6))
+  expect not passes_with(4, :run(wanted, 7))
+  expect not passes_with(4, :jump_unless(:held_within(0, 1), 6))
+}
+
+test "a cleanup that isn't owed is caught" {
+  expect not passes_with(0, :jump(1))  // An earlier script may have set the flag.
+  expect not passes_with(2, :set_up(0, on, 5))
+  expect not passes_with(5, :clean_up(0, 5))
+  expect not passes_with(6, :jump(4))
+}
+
+test "a second setup before the cleanup is caught" { expect not passes_with(3, :jump(2)) }
+
+test "a run that leaves the sequence is caught" {
+  expect not passes_with(7, :jump(-1)) and not passes(sound[..7]) and not passes([])
+}
