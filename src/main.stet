@@ -7,8 +7,8 @@ import ./listing
 import ./rehearsal { Rehearsal }
 import ./replay
 import ./script { Mistake }
-import ./sequence { Sequence }
 import ./transcript
+import ./verifier { Verified }
 
 // Compiles a telescope script's scoped cleanup into plain commands, flags and jumps.
 type Action =
@@ -33,25 +33,25 @@ fn bad_script(file: cli.FileOrDash, mistake: Mistake) -> Failure {
   :bad_script("{file.text()}:{mistake.line}: {mistake.message}")
 }
 
-fn compile_file(file: cli.FileOrDash) -> Sequence {
+fn compile_file(file: cli.FileOrDash) -> Verified {
   text = read_script(file)
-  (compiler.compile(text).sequence) catch mistake { fail bad_script(file, mistake) }
+  compiler.compile(text) catch mistake { fail bad_script(file, mistake) }
 }
 
 fn print(text: Str) {
   io.with_stdout(add => add(text)) catch e { fail Failure.output_lost("{e}") }
 }
 
-fn rehearse(sequence: Sequence, rehearsal: Rehearsal) {
-  plan = rehearsal.plan(sequence) catch e { fail Failure.bad_request(e.message) }
-  result = replay.replay(sequence, plan)
-  print(transcript.print(result, sequence.duties))
+fn rehearse(verified: Verified, rehearsal: Rehearsal) {
+  plan = rehearsal.plan(verified.sequence) catch e { fail Failure.bad_request(e.message) }
+  result = replay.replay(verified, plan)
+  print(transcript.print(result, verified.sequence.duties))
   rehearsal.check_failures_happened(result) catch e { fail Failure.bad_request(e.message) }
 }
 
 fn run(action: Action) {
   match action {
-    :compile(file) => print(listing.print(compile_file(file)))
+    :compile(file) => print(listing.print(compile_file(file).sequence))
     :replay(file, rehearsal) => rehearse(compile_file(file), rehearsal)
   }
 }

@@ -1,6 +1,7 @@
 // Runs a sequence as the sequencer would, against an instrument that fails where it's told to.
-import ./script { Outcome }
-import ./sequence { Flag, Instruction, Sequence }
+import ./script { DutyId, Outcome }
+import ./sequence { Flag, Instruction }
+import ./verifier { State, Verified }
 
 pub data Plan {
   failing_steps: Set<Int> = Set(),  // The first command that's sent is step 1.
@@ -32,11 +33,38 @@ fn Instrument.ask(edit self, question: Str) -> Reply {
   if answer == true { :yes } else { :no }
 }
 
+// The number of a duty's setups that succeeded, less the number of attempts at its cleanup.
+pub spec fn unpaid(events: [Event], duty: DutyId) -> Int {
+  events.count(
+    event => event.instruction is :set_up(which, _, _) and which == duty and event.reply != :failed
+  ) - events.count(event => event.instruction is :clean_up(which, _) and which == duty)
+}
+
+// A duty's successful setups and its cleanup attempts take turns, starting with a setup.
+pub spec fn takes_turns(events: [Event], duty: DutyId) -> Bool {
+  every count in 0..=events.size { 0 <= unpaid(events[..count], duty) <= 1 }
+}
+
 // This ends because each pass of a loop needs a yes, and a plan has only so many.
-pub fn replay(sequence: Sequence, plan: Plan) -> Run {
+pub fn replay(verified: Verified, plan: Plan) -> Run {
+  // Whatever fails, each setup that succeeds gets one cleanup attempt, and there are no others.
+  claim every duty in 0..verified.sequence.duties.size {
+    takes_turns(result.events, duty) and unpaid(result.events, duty) == 0
+  }
+
+  sequence = verified.sequence
   var instrument = Instrument { plan }, flags = copy plan.leftover_flags
   var events = List<Event>(), at = 0
   loop {
+    invariant every duty in 0..sequence.duties.size { takes_turns(events, duty) }
+    invariant every duty in 0..sequence.duties.size {
+      verified.can_reach(duty, State {
+        at,
+        is_owed: unpaid(events, duty) == 1,
+        is_flagged: flags.has(:owed(duty)),
+      })
+    }
+
     instruction = sequence.instructions[at]
     at += 1
     match instruction {

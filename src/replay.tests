@@ -4,7 +4,7 @@ const night: Str = embed "../examples/night.obs"
 
 // Returns the commands that were sent, with a ! after each one that failed.
 fn sent(script: Str, plan: Plan) -> Text {
-  run = replay(compiler.compile(script).sequence, plan)
+  run = replay(compiler.compile(script), plan)
   commands = run.events.map(event => event.command + if event.reply == :failed { "!" } else { "" })
   "{commands.join(", ")} -> {run.outcome.name}"
 }

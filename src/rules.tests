@@ -7,6 +7,7 @@ import ./paths
 import ./replay { Plan }
 import ./samples
 import ./sequence { Sequence, Target }
+import ./verifier { Verified }
 
 // Each generated seed stands for this many scripts.
 const scripts_per_seed = 8
@@ -26,9 +27,9 @@ fn made_up_answers(sequence: Sequence, edit rng: random.Rng) -> Map<Text, List<B
   answers
 }
 
-fn replayed(sequence: Sequence, bench: Bench) -> List<Text> {
+fn replayed(verified: Verified, bench: Bench) -> List<Text> {
   plan = Plan { failing_steps: Set.of(bench.failing_steps), answers: bench.answers }
-  run = replay.replay(sequence, plan)
+  run = replay.replay(verified, plan)
   run.events.map(event => "{event.command}: {event.reply.name}") + ["stop {run.outcome.name}"]
 }
 
@@ -36,11 +37,11 @@ test "the script, its listing and its replay agree, whichever commands fail" (se
   set_time_limit(120s)
   for script_seed in seeds_from(seed) {
     script = samples.make_up(script_seed)
-    sequence = (compiler.compile(script.source()).sequence) catch _ { continue }
-    text = listing.print(sequence)
+    verified = compiler.compile(script.source()) catch _ { continue }
+    text = listing.print(verified.sequence)
 
     var rng = random.new(script_seed)
-    answers = made_up_answers(sequence, edit rng)
+    answers = made_up_answers(verified.sequence, edit rng)
     step_count = model.interpret(script, Bench { failing_steps: [], answers }).size
 
     // The last step is past the end of the run, so then nothing fails.
@@ -48,7 +49,7 @@ test "the script, its listing and its replay agree, whichever commands fail" (se
       later_steps = List.filled_by(rng.below(4), _ => step + 1 + rng.below(4))
       bench = Bench { failing_steps: later_steps + [step], answers }
       expected = model.interpret(script, bench)
-      expect replayed(sequence, bench) == expected
+      expect replayed(verified, bench) == expected
       expect model.run_listing(text, bench) == expected
     }
   }
