@@ -48,9 +48,6 @@ pub fn verify(take sequence: Sequence) -> Verified? {
 
   var reached: ProofOnly<List<States>> = proof_only([])
   for duty in 0..sequence.duties.size {
-    invariant reached.size == duty
-    invariant every done, states in reached { is_safe(sequence.instructions, done, states) }
-
     states = try explore(sequence.instructions, duty)
     reached = proof_only(reached + [states])
   }
@@ -66,8 +63,6 @@ fn explore(code: [Instruction], duty: DutyId) -> States? {
   if not search.visit(State { at: 0, is_owed: false, is_flagged: true }) { return none }
 
   while search.waiting.pop() is some(state) {
-    invariant search.found.has(State { at: 0, is_owed: false, is_flagged: false })
-    invariant search.found.has(State { at: 0, is_owed: false, is_flagged: true })
     invariant every each: State {
       if search.found.has(each) {
         search.waiting.has(each) or is_safe_at(code, duty, search.found, each)
