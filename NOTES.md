@@ -1,9 +1,9 @@
 # Notes
 
 ## Open questions about the spec
-- **What does the sequencer really read?** The spec gives no syntax, for scripts or for sequences, so
-  both are made up here. The sequence assumes that a command reports failure, that a question is a
-  command that also answers yes or no, and that a script can stop as `ok` or as `failed`.
+- **What does the sequencer really read?** The spec gives no syntax, for scripts or for sequences,
+  so both are made up here. The sequence assumes that a command reports failure, that a question is
+  a command that also answers yes or no, and that a script can stop as `ok` or as `failed`.
 - **Does a script go on after a cleanup fails?** Here it doesn't, since a lamp may still be on. The
   remaining cleanups are attempted, and the script stops as failed.
 - **Which blocks can be handed a duty?** Here, any block around the `hand` line, whether that's
@@ -21,3 +21,22 @@
 5. My sequence has a flag only where paths disagree about whether a cleanup is owed.
 6. Exits that have the same cleanups left to do, and go on to the same place, share one path.
 7. A replay shows what the printed sequence would do.
+
+## Other rules
+- Every loop asks a question, since the sequencer can't count.
+- A question that's asked twice may get different answers, so every branch counts as a path.
+- Setups with the same name and the same cleanup command are one duty. So if both branches of an
+  `if` hand such a duty outward, the paths agree, and there's no flag.
+- Each duty has its own flags, even if two are always owed together.
+- A `hand` does nothing on a path where its duty isn't owed. It's refused if no path owes it there.
+- A setup is refused if its name may still be owed, as when a loop hands it outward and goes around.
+- Paths that meet are refused if they may still owe the same duties, but set them up in different
+  orders. Different names on each path get around that, at the cost of flags.
+- A statement that can never run is refused, and so is a block that has the name of one around it.
+- A name has ASCII letters, digits and underscores, and isn't a keyword. A command is UTF-8, isn't
+  blank, and has no control characters. Line breaks outside quotes don't matter, and `#` starts a
+  comment.
+- Blocks can be nested 1,000 deep.
+- Only one of a script's mistakes is reported at a time.
+- A replay prints its run and then exits with 2 if a `--fail` or `--fail-command` never took effect.
+  It refuses an `--answer` for a question that isn't in the script.

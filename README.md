@@ -1,3 +1,137 @@
 # closeout
 
-Compiles telescope scripts with scoped cleanup into a flat sequence of commands, flags and jumps.
+Compiles telescope scripts with scoped cleanup into a flat sequence of commands, flags and jumps, so
+that every exit closes the shutters and lamps that were actually opened. It can also replay the
+sequence, with a failure at any command that you choose.
+
+Build it with `stet release -o out/closeout`, and then try these. `-` reads the script from standard
+input.
+
+    out/closeout compile examples/night.obs
+    out/closeout replay examples/night.obs --answer "MORE TARGETS=yes" --fail 4
+
+It exits with 1 for a mistake in the script, with 2 for a wrong option or a file that can't be read,
+and with 3 if output was lost. A replay that ends in `stop failed` has worked, and exits with 0.
+
+## Scripts
+
+    # Observe until the list runs out, with an arc exposure before each target.
+    setup shutter "SHUTTER OPEN" cleanup "SHUTTER CLOSE"
+
+    while "MORE TARGETS" as target {
+      block calibration {
+        setup lamp "ARC LAMP ON" cleanup "ARC LAMP OFF"
+        do "EXPOSE ARC"
+        if "CLOUDS" { break }
+        if "NEEDS REFERENCE" { hand lamp to target }  # Then it stays on for the target, too.
+      }
+      do "EXPOSE TARGET"
+    }
+    do "PARK"
+
+| Statement | What it does |
+|-|-|
+| `do "COMMAND"` | Sends a command. In quotes, write `\"` for a quote and `\\` for a backslash. |
+| `setup NAME "COMMAND" cleanup "COMMAND"` | Sends the first command. If that succeeds, this block holds the duty of sending the second when it's left. |
+| `hand NAME to BLOCK` | Moves that duty to any named block around this line. The whole script is named `script`. Hand a duty outward to keep a lamp on longer, or inward to turn it off early. |
+| `block NAME { … }` | Makes a block. The name is optional. |
+| `if "QUESTION" { … } else if "QUESTION" { … } else { … }` | Sends a command that answers yes or no. Each branch is a block. |
+| `while "QUESTION" as NAME { … }` | Loops. Each pass is a block, and `as NAME` is optional. |
+| `break NAME`, `continue NAME` | Leaves a loop, or its current pass. With no name, it's the innermost loop. |
+| `return`, `fail` | Ends the script, as `ok` or as `failed`. |
+
+An exit cleans up all that's held by the blocks that it leaves, newest setup first. If any command
+fails, even a question or a cleanup, every cleanup that's still owed is attempted, and the script
+stops as `failed`.
+
+## Sequences
+
+The script above compiles to this. The shutter needs no flag, since it's open on every path that has
+to close it. The lamp has two, since it may or may not have been handed on.
+
+      send "SHUTTER OPEN" on-fail failed                        # line 2, sets up shutter
+    line_4:
+      ask "MORE TARGETS" on-no line_13 on-fail cleanup_shutter  # line 4
+      send "ARC LAMP ON" on-fail cleanup_shutter                # line 6, sets up lamp
+      set lamp.owed
+      set lamp.within_2
+      send "EXPOSE ARC" on-fail cleanup_lamp                    # line 7
+      ask "CLOUDS" on-no line_9 on-fail cleanup_lamp            # line 8
+      send "ARC LAMP OFF" on-fail cleanup_shutter               # cleans up lamp
+      jump line_13
+    line_9:
+      ask "NEEDS REFERENCE" on-no check_lamp on-fail cleanup_lamp  # line 9
+      clear lamp.within_2
+    check_lamp:
+      jump line_11 unless lamp.within_2
+      clear lamp.owed
+      send "ARC LAMP OFF" on-fail cleanup_shutter               # cleans up lamp
+    line_11:
+      send "EXPOSE TARGET" on-fail check_lamp.2                 # line 11
+      jump line_4 unless lamp.owed
+      send "ARC LAMP OFF" on-fail cleanup_shutter               # cleans up lamp
+      jump line_4
+    line_13:
+      send "PARK" on-fail cleanup_shutter                       # line 13
+      send "SHUTTER CLOSE" on-fail failed                       # cleans up shutter
+      stop ok
+    check_lamp.2:
+      jump cleanup_shutter unless lamp.owed
+    cleanup_lamp:
+      send "ARC LAMP OFF"                                       # cleans up lamp
+    cleanup_shutter:
+      send "SHUTTER CLOSE"                                      # cleans up shutter
+    failed:
+      stop failed
+
+| Instruction | What the sequencer does |
+|-|-|
+| `send "COMMAND" on-fail LABEL` | Sends it, and jumps if it fails. With no `on-fail`, it goes on either way. |
+| `ask "QUESTION" on-no LABEL on-fail LABEL` | The same, and goes on if the answer is yes. |
+| `set FLAG`, `clear FLAG` | Writes a flag. None is read before the sequence has written it. |
+| `jump LABEL`, `jump LABEL unless FLAG` | Jumps always, or if the flag is clear. |
+| `stop ok`, `stop failed` | Ends the sequence. |
+
+Where they're read, `lamp.owed` means that the lamp's cleanup is owed, and `lamp.within_2` that the
+block that holds it is nested at least 2 deep, with the script itself at 0.
+
+## Replays
+
+The replay above prints each command that's sent, with its step number.
+
+    1  SHUTTER OPEN   ok      line 2, sets up shutter
+    2  MORE TARGETS   yes     line 4
+    3  ARC LAMP ON    ok      line 6, sets up lamp
+    4  EXPOSE ARC     FAILED  line 7
+    5  ARC LAMP OFF   ok      cleans up lamp
+    6  SHUTTER CLOSE  ok      cleans up shutter
+    stop failed: 2 setups succeeded, 2 cleanups attempted
+
+Each of these options can be repeated.
+
+- `--fail 4` fails the fourth command that's sent. Replay with no failures to see the numbers.
+- `--fail-command "ARC LAMP OFF"` fails that command whenever it's sent.
+- `--answer "CLOUDS=no,yes"` gives a question's answers in order. Any other answer is no.
+
+## What's proved, and what's tested
+
+**Checked on every compile, by a check that's proved.** Before it prints anything, the compiler
+follows every path through the finished sequence, and panics if one could miss or repeat a cleanup.
+It's proved that when a sequence passes, each replay of it that ends has made exactly one cleanup
+attempt for each setup that succeeded, after that setup and before the next of the same duty, and no
+other attempts. That holds whichever commands fail, cleanups included, whatever the answers are, and
+whatever flags an earlier script left set.
+
+**Only tested,** mostly on made-up scripts against plain models (src/rules.tests):
+
+- that the compiler's sequences pass that check, and that replays end
+- that a sequence does what its script says: the text of each command, when each cleanup runs and in
+  what order, and whether it stops as `ok` or `failed`
+- that the printed text, run by itself, does what the replay shows
+- that a duty has a flag exactly when paths disagree about it, and that equal paths are shared
+- that a script is refused only for a fault that it has
+
+A script of 100,000 lines compiles in about a second. The check takes longer with more names, and
+5,000 different ones in 30,000 lines take about 15 seconds.
+
+src/compiler.stet lists the passes. NOTES.md has the open questions, and says what's refused.
