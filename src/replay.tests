@@ -48,3 +48,26 @@ test "a flag that an earlier script left set causes no cleanup" {
   script = `if "Q" { setup a "A+" cleanup "A-" hand a to script }`
   expect sent(script, Plan { leftover_flags: Set.of([Flag.owed(0)]) }) == "Q -> ok"
 }
+
+test "else if asks in order, and a plain break or continue means the innermost loop" {
+  script = """
+    while "OUTER" \{
+      setup a "A+" cleanup "A-"
+      while "INNER" \{
+        setup b "B+" cleanup "B-"
+        if "P" \{ continue } else if "Q" \{ break } else \{ do "X" }
+        do "Y"
+      }
+      do "Z"
+    }
+    """
+  answers = Map.of_pairs<Text, List<Bool>>([
+    ("OUTER", [true]),
+    ("INNER", [true, true, true]),
+    ("P", [true]),
+    ("Q", [false, true]),
+  ])
+
+  expect sent(script, Plan { answers })
+    == "OUTER, A+, INNER, B+, P, B-, INNER, B+, P, Q, X, Y, B-, INNER, B+, P, Q, B-, Z, A-, OUTER -> ok"
+}
