@@ -53,20 +53,24 @@ fn Interpreter.piece(edit self, piece: Piece, level: Int) -> Exit? {
       if promise.name == name { promise.holder = to }
     }
     :block(body) => return @body(body, level + 1)
-    :choice(id, yes, no) => return match @bench.send("ASK {id}") {
-      :failed => @take_exit(:abort)
-      :yes => @body(yes, level + 1)
-      else => @body(no, level + 1)
+    :choice(branches, otherwise) => {
+      for branch in branches {
+        reply = @bench.send("ASK {branch.id}")
+        if reply == :failed { return @take_exit(:abort) }
+        if reply == :yes { return @body(branch.body, level + 1) }
+      }
+
+      if otherwise is some(body) { return @body(body, level + 1) }
     }
-    :repeat(id, body) => loop {
-      reply = @bench.send("ASK {id}")
+    :repeat(branch) => loop {
+      reply = @bench.send("ASK {branch.id}")
       if reply == :failed { return @take_exit(:abort) }
       if reply == :no { break }
-      exit = @body(body, level + 1) else continue
+      exit = @body(branch.body, level + 1) else continue
       if exit == :break_from(level + 1) { break }
       if exit != :continue_in(level + 1) { return exit }
     }
-    :exit(_, exit) => return @take_exit(exit)
+    :exit(_, exit, _) => return @take_exit(exit)
   }
 
   none

@@ -74,22 +74,23 @@ fn Survey.piece(edit self, piece: Piece, level: Int, paths: Paths) -> Paths {
       }))
     }
     :block(body) => @body(body, level + 1, paths)
-    :choice(_, yes, no) => {
-      after_yes = @body(yes, level + 1, paths)
-      after_yes.union(@body(no, level + 1, paths))
+    :choice(branches, otherwise) => {
+      var after = if otherwise is some(body) { @body(body, level + 1, paths) } else { paths }
+      for branch in branches { after.add_all(@body(branch.body, level + 1, paths)) }
+      after
     }
-    :repeat(_, body) => {
+    :repeat(branch) => {
       var asking = paths
       loop {
         count = asking.size
-        asking.add_all(@body(body, level + 1, asking))
+        asking.add_all(@body(branch.body, level + 1, asking))
         asking.add_all(@jumps.swap_remove(:continue_in(level + 1)) else Set())
         if asking.size == count { break }
       }
 
       asking.union(@jumps.swap_remove(:break_from(level + 1)) else Set())
     }
-    :exit(id, exit) => {
+    :exit(id, exit, _) => {
       left = @leave(id, level_left_by(exit), paths)
       @jumps.get_or_insert(exit, Set()).add_all(left)
       Set()

@@ -124,3 +124,36 @@ test "most made-up scripts compile, and many of those need each kind of flag" {
   expect listings.count(text => text.contains(".owed")) > 40
   expect listings.count(text => text.contains(".within")) > 20
 }
+
+// Returns those of 200 made-up scripts that compile.
+fn accepted_sources() -> List<Text> {
+  List.filled_by(200, seed => samples.make_up(seed).source()).filter(source => {
+    _ = compiler.compile(source) catch _ { return false }
+    true
+  })
+}
+
+test "the made-up scripts that compile have each form of statement" {
+  sources = accepted_sources()
+  for form in [
+    "} else if ",
+    "} else \{",
+    "block \{",
+    "block level",
+    " as level",
+    "break\n",
+    "break level",
+    "continue\n",
+    "continue level",
+    "return",
+    "fail",
+  ] {
+    expect sources.count(source => source.contains(form)) >= 3
+  }
+
+  unnamed_loops = sources.count(source => {
+    source.lines().any(line => line.contains("while") and not line.contains(" as "))
+  })
+
+  expect unnamed_loops >= 3
+}

@@ -7,26 +7,28 @@ pub type Piece =
   | setup(id: Int, name: Text, cleanup: Text)
   | hand(id: Int, name: Text, to: Int)
   | block(Body)
-  | choice(id: Int, yes: Body, no: Body)
-  | repeat(id: Int, Body)
-  | exit(id: Int, Exit)
+  | choice(List<Branch>, otherwise: Body?)
+  | repeat(Branch)
+  | exit(id: Int, Exit, is_bare: Bool)  // A bare break or continue doesn't name its loop.
 
 pub type Exit = break_from(Int) | continue_in(Int) | succeed | abort
-pub data Body { id: Int, pieces: List<Piece> }
+pub data Body { id: Int, is_named: Bool, pieces: List<Piece> }
+pub data Branch { id: Int, body: Body }
 
-type BlockKind = named | branch | pass
+type BlockKind = script | plain | branch | pass
+data OpenBlock { is_loop: Bool, is_named: Bool }
 
 type Author {
   rng: random.Rng,
   last_id: Int = 0,
-  blocks: List<BlockKind> = [],
+  blocks: List<OpenBlock> = [],
   // A guess at what's set up and which level holds it, so that most scripts make sense.
   holders: Map<Text, Int> = Map(),
 }
 
 pub fn make_up(seed: Int) -> Body {
   var author = Author { rng: random.new(seed) }
-  author.body(:named)
+  author.body(:script)
 }
 
 fn Author.new_id(edit self) -> Int {
@@ -36,7 +38,8 @@ fn Author.new_id(edit self) -> Int {
 
 fn Author.body(edit self, kind: BlockKind) -> Body {
   level = @blocks.size
-  @blocks.push(kind)
+  is_named = kind == :script or kind != :branch and @rng.chance(0.7)
+  @blocks.push(OpenBlock { is_loop: kind == :pass, is_named })
 
   var pieces = List<Piece>()
   for _ in 0..@rng.between(1, 6 - level) {
@@ -45,14 +48,20 @@ fn Author.body(edit self, kind: BlockKind) -> Body {
 
   @holders.retain((_, holder) => holder < level)
   _ = @blocks.pop()
-  Body { id: @new_id(), pieces }
+  Body { id: @new_id(), is_named, pieces }
+}
+
+fn Author.branch(edit self, kind: BlockKind) -> Branch {
+  id = @new_id()
+  Branch { id, body: @body(kind) }
 }
 
 fn goes_on(piece: Piece) -> Bool {
   match piece {
-    :exit(_, _) => false
+    :exit(_, _, _) => false
     :block(body) => body.pieces.all(goes_on)
-    :choice(_, yes, no) => yes.pieces.all(goes_on) or no.pieces.all(goes_on)
+    :choice(branches, some(otherwise)) =>
+      branches.any(branch => branch.body.pieces.all(goes_on)) or otherwise.pieces.all(goes_on)
     else => true
   }
 }
@@ -62,10 +71,10 @@ fn Author.piece(edit self, level: Int) -> Piece {
   match @rng.below(if level < 4 { 16 } else { 10 }) {
     0..=3 => @setup(id, level)
     4..=7 => @hand(id)
-    8 if level > 0 => :exit(id, @exit())
-    10 => :block(@body(:named))
-    11..=13 => @choice(id)
-    14 | 15 => :repeat(id, @body(:pass))
+    8 if level > 0 => @exit(id)
+    10 => :block(@body(:plain))
+    11..=13 => @choice()
+    14 | 15 => :repeat(@branch(:pass))
     else => :work(id)
   }
 }
@@ -80,33 +89,42 @@ fn Author.setup(edit self, id: Int, level: Int) -> Piece {
 
 fn Author.hand(edit self, id: Int) -> Piece {
   name = @rng.choice(@holders.keys()) else return :work(id)
-  to = @pick(@levels(kind => kind != :branch))
+  to = @pick(@levels(block => block.is_named))
   @holders[name] = if @rng.chance(0.5) { to } else { min(to, @holders[name]) }
   :hand(id, name, to)
 }
 
-fn Author.choice(edit self, id: Int) -> Piece {
+fn Author.choice(edit self) -> Piece {
   before = @holders
-  yes = @body(:branch)
-  after_yes = replace(edit @holders, before)
-  no = if @rng.chance(0.5) { @body(:branch) } else { Body { id: @new_id(), pieces: [] } }
-  for name, holder in after_yes { @holders[name] = holder }
-  :choice(id, yes, no)
+  var branches = List<Branch>(), after_branches = Map<Text, Int>()
+  while branches.is_empty() or @rng.chance(0.2) {
+    branches.push(@branch(:branch))
+    for name, holder in replace(edit @holders, before) { after_branches[name] = holder }
+  }
+
+  otherwise: Body? = if @rng.chance(0.5) { @body(:branch) } else { none }
+  for name, holder in after_branches { @holders[name] = holder }
+  :choice(branches, otherwise)
 }
 
-fn Author.exit(edit self) -> Exit {
-  var exits: List<Exit> = [:succeed, :abort]
-  for level in @levels(kind => kind == :pass) {
-    exits.append([:break_from(level), :break_from(level), :continue_in(level)])
+fn Author.exit(edit self, id: Int) -> Piece {
+  var exits: List<Piece> = [:exit(id, :succeed, true), :exit(id, :abort, true)]
+  loops = @levels(block => block.is_loop)
+  for level in loops {
+    is_bare = not @blocks[level].is_named or level == loops.last() and @rng.chance(0.5)
+    if is_bare and level != loops.last() { continue }
+    for exit in [Exit.break_from(level), :break_from(level), :continue_in(level)] {
+      exits.push(:exit(id, exit, is_bare))
+    }
   }
 
   @pick(exits)
 }
 
-fn Author.levels(self, is_wanted: fn(BlockKind) -> Bool) -> List<Int> {
+fn Author.levels(self, is_wanted: fn(OpenBlock) -> Bool) -> List<Int> {
   var levels = List<Int>()
-  for level, kind in @blocks {
-    if is_wanted(kind) { levels.push(level) }
+  for level, block in @blocks {
+    if is_wanted(block) { levels.push(level) }
   }
 
   levels
@@ -123,13 +141,25 @@ fn source_of(piece: Piece, level: Int) -> Text {
     :work(id) => "do \"WORK {id}\""
     :setup(id, name, cleanup) => "setup {name} \"ON {id}\" cleanup \"{cleanup}\""
     :hand(_, name, to) => "hand {name} to {block_name(to)}"
-    :block(body) => "block {block_name(level + 1)} {braced(body, level)}"
-    :choice(id, yes, no) => "if \"ASK {id}\" {braced(yes, level)} else {braced(no, level)}"
-    :repeat(id, body) => "while \"ASK {id}\" as {block_name(level + 1)} {braced(body, level)}"
-    :exit(_, :break_from(to)) => "break {block_name(to)}"
-    :exit(_, :continue_in(to)) => "continue {block_name(to)}"
-    :exit(_, :succeed) => "return"
-    :exit(_, :abort) => "fail"
+    :block(body) => {
+      name = if body.is_named { " {block_name(level + 1)}" } else { "" }
+      "block{name} {braced(body, level)}"
+    }
+    :choice(branches, otherwise) => {
+      var parts = branches.map(branch => "if \"ASK {branch.id}\" {braced(branch.body, level)}")
+      if otherwise is some(body) { parts.push(braced(body, level)) }
+      parts.join(" else ")
+    }
+    :repeat(branch) => {
+      name = if branch.body.is_named { " as {block_name(level + 1)}" } else { "" }
+      "while \"ASK {branch.id}\"{name} {braced(branch.body, level)}"
+    }
+    :exit(_, :break_from(_), true) => "break"
+    :exit(_, :break_from(to), false) => "break {block_name(to)}"
+    :exit(_, :continue_in(_), true) => "continue"
+    :exit(_, :continue_in(to), false) => "continue {block_name(to)}"
+    :exit(_, :succeed, _) => "return"
+    :exit(_, :abort, _) => "fail"
   }
 }
 
