@@ -3,14 +3,19 @@
 import ./samples { Body, Exit, Piece }
 
 // An instrument that notes each command and its reply.
-pub data Bench { failing_steps: List<Int>, answers: Map<Text, List<Bool>>, log: List<Text> = [] }
+pub data Bench {
+  answers: Map<Text, List<Bool>>,
+  failing_steps: List<Int> = [],
+  failing_commands: List<Text> = [],
+  log: List<Text> = [],
+}
 
 type Reply = ok | yes | no | failed
 
-fn Bench.send(edit self, command: Str) -> Reply {
-  reply: Reply = if @failing_steps.has(@log.size + 1) {
+fn Bench.send(edit self, command: Str, is_question: Bool = false) -> Reply {
+  reply: Reply = if @failing_steps.has(@log.size + 1) or @failing_commands.has(command) {
     :failed
-  } else if not command.starts_with("ASK") {
+  } else if not is_question {
     :ok
   } else if edit @answers.get(command) is some(left) and not left.is_empty() and left.remove(0) {
     :yes
@@ -44,9 +49,9 @@ fn Interpreter.body(edit self, body: Body, level: Int) -> Exit? {
 
 fn Interpreter.piece(edit self, piece: Piece, level: Int) -> Exit? {
   match piece {
-    :work(id) => if @bench.send("WORK {id}") == :failed { return @take_exit(:abort) }
-    :setup(id, name, cleanup) => {
-      if @bench.send("ON {id}") == :failed { return @take_exit(:abort) }
+    :work(_, command) => if @bench.send(command) == :failed { return @take_exit(:abort) }
+    :setup(_, name, command, cleanup) => {
+      if @bench.send(command) == :failed { return @take_exit(:abort) }
       @promises.push(Promise { name, cleanup, holder: level })
     }
     :hand(_, name, to) => for edit promise in @promises {
@@ -55,7 +60,7 @@ fn Interpreter.piece(edit self, piece: Piece, level: Int) -> Exit? {
     :block(body) => return @body(body, level + 1)
     :choice(branches, otherwise) => {
       for branch in branches {
-        reply = @bench.send("ASK {branch.id}")
+        reply = @bench.send(branch.question, is_question: true)
         if reply == :failed { return @take_exit(:abort) }
         if reply == :yes { return @body(branch.body, level + 1) }
       }
@@ -63,7 +68,7 @@ fn Interpreter.piece(edit self, piece: Piece, level: Int) -> Exit? {
       if otherwise is some(body) { return @body(body, level + 1) }
     }
     :repeat(branch) => loop {
-      reply = @bench.send("ASK {branch.id}")
+      reply = @bench.send(branch.question, is_question: true)
       if reply == :failed { return @take_exit(:abort) }
       if reply == :no { break }
       exit = @body(branch.body, level + 1) else continue
@@ -97,29 +102,46 @@ fn Interpreter.clean_up_from(edit self, level: Int) -> Bool {
 // Runs a sequence from its text alone, as README.md describes it. Reading a flag that hasn't been
 // written is a panic.
 pub fn run_listing(listing: Str, take bench: Bench) -> List<Text> {
-  lines = listing.lines().map(line => line.cut('#').0.trim())
+  lines = listing.lines().map(words_of)
   var flags = Map<Text, Bool>(), at = 0
   loop {
-    line = lines[at]
+    words = lines[at]
     at += 1
 
     var label: Str? = none
-    if line.split('"').list() is [_, command, clauses] {
-      words = clauses.words().list()
-      reply = bench.send(command)
-      clause = if reply == :failed { "on-fail" } else { "on-{reply.name}" }
-      if words.find(clause) is some(index) { label = words[index + 1] }
-    } else {
-      match line.words().list() {
-        ["stop", _] => return bench.log + [line]
-        ["set", flag] => flags[flag] = true
-        ["clear", flag] => flags[flag] = false
-        ["jump", to] => label = to
-        ["jump", to, "unless", flag] => if not flags[flag] { label = to }
-        else => if not line.ends_with(":") { panic("unknown instruction") }
+    match words {
+      ["send", command] => _ = bench.send(command)
+      ["send", command, "on-fail", to] => if bench.send(command) == :failed { label = to }
+      ["ask", question, "on-no", on_no, "on-fail", on_failure] => {
+        reply = bench.send(question, is_question: true)
+        if reply == :no { label = on_no } else if reply == :failed { label = on_failure }
       }
+      ["stop", outcome] => return bench.log + ["stop {outcome}"]
+      ["set", flag] => flags[flag] = true
+      ["clear", flag] => flags[flag] = false
+      ["jump", to] => label = to
+      ["jump", to, "unless", flag] => if not flags[flag] { label = to }
+      [word] if word.ends_with(":") => {}
+      else => panic("unknown instruction")
     }
 
-    if label is some(name) { at = lines.find("{name}:") else panic("unknown label") }
+    if label is some(name) { at = lines.find(["{name}:"]) else panic("unknown label") }
   }
+}
+
+// Splits a line at the spaces outside quotes, and leaves out its comment.
+fn words_of(line: Str) -> List<Text> {
+  var words: List<Text> = [""], is_quoted = false, is_escaped = false
+  for c in line.chars {
+    match c {
+      _ if replace(edit is_escaped, false) => words[words.size - 1].push_char(c)
+      '\\' if is_quoted => is_escaped = true
+      '"' => is_quoted = not is_quoted
+      '#' if not is_quoted => break
+      ' ' if not is_quoted => words.push("")
+      else => words[words.size - 1].push_char(c)
+    }
+  }
+
+  words.filter(word => not word.is_empty())
 }

@@ -55,8 +55,8 @@ fn Survey.leave(edit self, id: Int, level: Int, paths: Paths) -> Paths {
 
 fn Survey.piece(edit self, piece: Piece, level: Int, paths: Paths) -> Paths {
   match piece {
-    :work(_) => paths
-    :setup(_, name, cleanup) => {
+    :work(_, _) => paths
+    :setup(_, name, _, cleanup) => {
       for promise in paths.keys().flat_map(promises => promises) {
         if promise.name == name { @sets_up_twice = true }
         @orders.add((promise.name, name))

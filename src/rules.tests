@@ -5,8 +5,8 @@ import ./listing
 import ./model { Bench }
 import ./paths
 import ./replay { Plan }
-import ./samples
-import ./sequence { Sequence, Target }
+import ./samples { Body }
+import ./sequence { Flag, Sequence, Target }
 import ./verifier { Verified }
 
 // Each generated seed stands for this many scripts.
@@ -27,29 +27,67 @@ fn made_up_answers(sequence: Sequence, edit rng: random.Rng) -> Map<Text, List<B
   answers
 }
 
-fn replayed(verified: Verified, bench: Bench) -> List<Text> {
-  plan = Plan { failing_steps: Set.of(bench.failing_steps), answers: bench.answers }
-  run = replay.replay(verified, plan)
+fn flags_of(sequence: Sequence) -> Set<Flag> {
+  Set.of(sequence.instructions.filter_map(instruction => {
+    if instruction is :write(flag, _) | :jump_unless(flag, _) { some(flag) } else { none }
+  }))
+}
+
+// Commands with the same text can only share an instruction if they're on one line.
+fn sometimes_on_one_line(source: Str, seed: Int) -> Text {
+  if seed % 4 == 0 { source.replace("\n", " ") } else { source }
+}
+
+fn replayed(verified: Verified, bench: Bench, leftover_flags: Set<Flag>) -> List<Text> {
+  run = replay.replay(verified, Plan {
+    failing_steps: Set.of(bench.failing_steps),
+    failing_commands: Set.of(bench.failing_commands),
+    answers: bench.answers,
+    leftover_flags,
+  })
+
   run.events.map(event => "{event.command}: {event.reply.name}") + ["stop {run.outcome.name}"]
+}
+
+// Returns a bench on which nothing fails, and others that fail each step and each command of that
+// run, along with a few more.
+fn made_up_benches(script: Body, sequence: Sequence, edit rng: random.Rng) -> List<Bench> {
+  calm = Bench { answers: made_up_answers(sequence, edit rng) }
+  sent = model.interpret(script, calm).filter_map(entry => {
+    (command, reply) = entry.cut_last(':')
+    reply.map(_ => command)
+  })
+
+  var benches: List<Bench> = [calm]
+  for step in 1..=sent.size {
+    later_steps = List.filled_by(rng.below(4), _ => step + 1 + rng.below(4))
+    benches.push(Bench { ..calm, failing_steps: later_steps + [step] })
+  }
+
+  for command in Set<Text>.of(sent.map(command => "{command}")) {
+    others = List.filled_by(rng.below(3), _ => "{sent[rng.below(sent.size)]}")
+    benches.push(Bench { ..calm, failing_commands: others + [command] })
+  }
+
+  benches
 }
 
 test "the script, its listing and its replay agree, whichever commands fail" (seed: u32) {
   set_time_limit(120s)
   for script_seed in seeds_from(seed) {
     script = samples.make_up(script_seed)
-    verified = compiler.compile(script.source()) catch _ { continue }
+    verified = compiler.compile(sometimes_on_one_line(script.source(), script_seed)) catch _ {
+      continue
+    }
+
     text = listing.print(verified.sequence)
+    flags = flags_of(verified.sequence)
 
     var rng = random.new(script_seed)
-    answers = made_up_answers(verified.sequence, edit rng)
-    step_count = model.interpret(script, Bench { failing_steps: [], answers }).size
-
-    // The last step is past the end of the run, so then nothing fails.
-    for step in 1..=step_count {
-      later_steps = List.filled_by(rng.below(4), _ => step + 1 + rng.below(4))
-      bench = Bench { failing_steps: later_steps + [step], answers }
+    for bench in made_up_benches(script, verified.sequence, edit rng) {
       expected = model.interpret(script, bench)
-      expect replayed(verified, bench) == expected
+      expect replayed(verified, bench, leftover_flags: flags.filter(_ => rng.chance(0.5)))
+        == expected
       expect model.run_listing(text, bench) == expected
     }
   }
@@ -61,9 +99,8 @@ fn past_jumps(sequence: Sequence, at: Target) -> Target {
 
 test "no two instructions do the same thing and go on to the same places" (seed: u32) {
   for script_seed in seeds_from(seed) {
-    sequence = (compiler.compile(samples.make_up(script_seed).source()).sequence) catch _ {
-      continue
-    }
+    source = sometimes_on_one_line(samples.make_up(script_seed).source(), script_seed)
+    sequence = (compiler.compile(source).sequence) catch _ { continue }
 
     var seen = Set<Text>()
     for at, instruction in sequence.instructions {
@@ -156,4 +193,11 @@ test "the made-up scripts that compile have each form of statement" {
   })
 
   expect unnamed_loops >= 3
+}
+
+test "the made-up scripts that compile repeat their questions and setups" {
+  sources = accepted_sources()
+  for command in [`if "AGAIN"`, `while "AGAIN"`, `"ON a" cleanup`] {
+    expect sources.count(source => source.count(command) > 1) >= 3
+  }
 }

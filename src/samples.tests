@@ -3,8 +3,8 @@ import random
 
 // Each id is unique in its script. A level counts the blocks around a line.
 pub type Piece =
-  | work(id: Int)
-  | setup(id: Int, name: Text, cleanup: Text)
+  | work(id: Int, command: Text)
+  | setup(id: Int, name: Text, command: Text, cleanup: Text)
   | hand(id: Int, name: Text, to: Int)
   | block(Body)
   | choice(List<Branch>, otherwise: Body?)
@@ -13,7 +13,7 @@ pub type Piece =
 
 pub type Exit = break_from(Int) | continue_in(Int) | succeed | abort
 pub data Body { id: Int, is_named: Bool, pieces: List<Piece> }
-pub data Branch { id: Int, body: Body }
+pub data Branch { id: Int, question: Text, body: Body }
 
 type BlockKind = script | plain | branch | pass
 data OpenBlock { is_loop: Bool, is_named: Bool }
@@ -26,6 +26,9 @@ type Author {
   holders: Map<Text, Int> = Map(),
 }
 
+// Any kind of statement may send these. They include a cleanup, and what a listing has to quote.
+const stock_commands: List<Text> = ["AGAIN", "AGAIN", "OFF a", `SAY "A\B" #1 on-fail done: \`]
+
 pub fn make_up(seed: Int) -> Body {
   var author = Author { rng: random.new(seed) }
   author.body(:script)
@@ -34,6 +37,10 @@ pub fn make_up(seed: Int) -> Body {
 fn Author.new_id(edit self) -> Int {
   @last_id += 1
   @last_id
+}
+
+fn Author.command(edit self, usual: Str) -> Text {
+  if @rng.chance(0.3) { @pick(stock_commands) } else { usual }
 }
 
 fn Author.body(edit self, kind: BlockKind) -> Body {
@@ -53,7 +60,8 @@ fn Author.body(edit self, kind: BlockKind) -> Body {
 
 fn Author.branch(edit self, kind: BlockKind) -> Branch {
   id = @new_id()
-  Branch { id, body: @body(kind) }
+  question = @command("ASK {id}")
+  Branch { id, question, body: @body(kind) }
 }
 
 fn goes_on(piece: Piece) -> Bool {
@@ -75,20 +83,23 @@ fn Author.piece(edit self, level: Int) -> Piece {
     10 => :block(@body(:plain))
     11..=13 => @choice()
     14 | 15 => :repeat(@branch(:pass))
-    else => :work(id)
+    else => @work(id)
   }
 }
+
+fn Author.work(edit self, id: Int) -> Piece { :work(id, @command("WORK {id}")) }
 
 // Half of the setups draw on just two names, so that they meet each other.
 fn Author.setup(edit self, id: Int, level: Int) -> Piece {
   var name: Text = @pick<Text>(["a", "b"])
   if @rng.chance(0.5) or @holders.has(name) and @rng.chance(0.95) { name = "d{id}" }
   @holders[name] = level
-  :setup(id, name, if @rng.chance(0.9) { "OFF {name}" } else { "DIM {name}" })
+  command = @command("ON {name}")
+  :setup(id, name, command, if @rng.chance(0.9) { "OFF {name}" } else { @command("DIM {name}") })
 }
 
 fn Author.hand(edit self, id: Int) -> Piece {
-  name = @rng.choice(@holders.keys()) else return :work(id)
+  name = @rng.choice(@holders.keys()) else return @work(id)
   to = @pick(@levels(block => block.is_named))
   @holders[name] = if @rng.chance(0.5) { to } else { min(to, @holders[name]) }
   :hand(id, name, to)
@@ -138,21 +149,23 @@ pub fn Body.source(self, level: Int = 0) -> Text {
 
 fn source_of(piece: Piece, level: Int) -> Text {
   match piece {
-    :work(id) => "do \"WORK {id}\""
-    :setup(id, name, cleanup) => "setup {name} \"ON {id}\" cleanup \"{cleanup}\""
+    :work(_, command) => "do {in_quotes(command)}"
+    :setup(_, name, command, cleanup) =>
+      "setup {name} {in_quotes(command)} cleanup {in_quotes(cleanup)}"
     :hand(_, name, to) => "hand {name} to {block_name(to)}"
     :block(body) => {
       name = if body.is_named { " {block_name(level + 1)}" } else { "" }
       "block{name} {braced(body, level)}"
     }
     :choice(branches, otherwise) => {
-      var parts = branches.map(branch => "if \"ASK {branch.id}\" {braced(branch.body, level)}")
+      var parts =
+        branches.map(branch => "if {in_quotes(branch.question)} {braced(branch.body, level)}")
       if otherwise is some(body) { parts.push(braced(body, level)) }
       parts.join(" else ")
     }
     :repeat(branch) => {
       name = if branch.body.is_named { " as {block_name(level + 1)}" } else { "" }
-      "while \"ASK {branch.id}\"{name} {braced(branch.body, level)}"
+      "while {in_quotes(branch.question)}{name} {braced(branch.body, level)}"
     }
     :exit(_, :break_from(_), true) => "break"
     :exit(_, :break_from(to), false) => "break {block_name(to)}"
@@ -161,6 +174,16 @@ fn source_of(piece: Piece, level: Int) -> Text {
     :exit(_, :succeed, _) => "return"
     :exit(_, :abort, _) => "fail"
   }
+}
+
+fn in_quotes(command: Str) -> Text {
+  var text = `"`
+  for c in command.chars {
+    if c is '"' | '\\' { text.push('\\') }
+    text.push_char(c)
+  }
+
+  text + `"`
 }
 
 fn braced(body: Body, level: Int) -> Text { "\{\n{body.source(level + 1)}{"  ".repeat(level)}}" }
