@@ -3,13 +3,19 @@
 import ./model { Promise, level_left_by }
 import ./samples { Body, Exit, Piece }
 
-// The promises that each path has outstanding.
-type Paths = Set<List<Promise>>
+// The id of the last command that a path sent, apart from cleanups, and how that went. For a
+// question, a success is a yes and a refusal is a no.
+pub type Origin = start | success(Int) | refusal(Int) | failure(Int)
 
-data ExitSite { level: Int, paths: Paths }
+// One path, with the promises that it has outstanding.
+pub data Trail { promises: List<Promise>, origin: Origin }
+
+pub type Paths = Set<Trail>
+
+pub data ExitSite { level: Int, paths: Paths }
 
 pub type Survey {
-  exits: Map<Int, ExitSite> = Map(),
+  pub readonly exits: Map<Int, ExitSite> = Map(),
   // Whether some path has had something to hand over, for each `hand`.
   hands: Map<Int, Bool> = Map(),
   // The paths that have left a loop's body, and are on their way to its question or its end.
@@ -21,7 +27,7 @@ pub type Survey {
 
 pub fn survey(script: Body) -> Survey {
   var survey = Survey {}
-  _ = survey.body(script, 0, Set.of([List<Promise>()]))
+  _ = survey.body(script, 0, Set.of([Trail { promises: [], origin: :start }]))
   survey
 }
 
@@ -31,8 +37,8 @@ pub fn Survey.has_empty_hand(self) -> Bool { @hands.any((_, is_used) => not is_u
 pub fn Survey.disputed(self) -> Set<(Text, Text)> {
   var disputed = Set<(Text, Text)>()
   for _, site in @exits {
-    due = site.paths.map(promises => {
-      promises.filter(each => each.holder >= site.level).map(each => (each.name, each.cleanup))
+    due = site.paths.map(path => {
+      path.promises.filter(each => each.holder >= site.level).map(each => (each.name, each.cleanup))
     })
 
     for promise in due.flat_map(promises => promises) {
@@ -50,45 +56,64 @@ fn Survey.body(edit self, body: Body, level: Int, take paths: Paths) -> Paths {
 
 fn Survey.leave(edit self, id: Int, level: Int, paths: Paths) -> Paths {
   @exits.get_or_insert(id, ExitSite { level, paths: Set() }).paths.add_all(paths)
-  Set.of(paths.map(promises => promises.filter(promise => promise.holder < level)))
+  changed(paths, promises => promises.filter(promise => promise.holder < level))
+}
+
+// Returns the paths on which a command succeeds. Its failure is an exit from the whole script.
+fn Survey.send(edit self, id: Int, paths: Paths) -> Paths {
+  _ = @leave(id, 0, since(paths, :failure(id)))
+  since(paths, :success(id))
+}
+
+fn since(paths: Paths, origin: Origin) -> Paths {
+  Set.of(paths.map(path => Trail { ..path, origin }))
+}
+
+fn changed(paths: Paths, change: fn([Promise]) -> List<Promise>) -> Paths {
+  Set.of(paths.map(path => Trail { promises: change(path.promises), origin: path.origin }))
 }
 
 fn Survey.piece(edit self, piece: Piece, level: Int, paths: Paths) -> Paths {
   match piece {
-    :work(_, _) => paths
-    :setup(_, name, _, cleanup) => {
-      for promise in paths.keys().flat_map(promises => promises) {
+    :work(id, _) => @send(id, paths)
+    :setup(id, name, _, cleanup) => {
+      for promise in paths.keys().flat_map(path => path.promises) {
         if promise.name == name { @sets_up_twice = true }
         @orders.add((promise.name, name))
       }
 
       // Keeping only the newer of two promises with one name lets a loop settle.
       new = Promise { name, cleanup, holder: level }
-      Set.of(paths.map(promises => promises.filter(each => each.name != name) + [new]))
+      changed(@send(id, paths), promises => promises.filter(each => each.name != name) + [new])
     }
     :hand(id, name, to) => {
       edit is_used = @hands.get_or_insert(id, false)
-      if paths.any(promises => promises.any(each => each.name == name)) { is_used = true }
-      Set.of(paths.map(promises => {
+      if paths.any(path => path.promises.any(each => each.name == name)) { is_used = true }
+      changed(paths, promises => {
         promises.map(each => if each.name == name { Promise { ..each, holder: to } } else { each })
-      }))
+      })
     }
     :block(body) => @body(body, level + 1, paths)
     :choice(branches, otherwise) => {
-      var after = if otherwise is some(body) { @body(body, level + 1, paths) } else { paths }
-      for branch in branches { after.add_all(@body(branch.body, level + 1, paths)) }
-      after
+      var after = Paths(), asking = paths
+      for branch in branches {
+        after.add_all(@body(branch.body, level + 1, @send(branch.id, asking)))
+        asking = since(asking, :refusal(branch.id))
+      }
+
+      after.union(if otherwise is some(body) { @body(body, level + 1, asking) } else { asking })
     }
     :repeat(branch) => {
       var asking = paths
       loop {
         count = asking.size
-        asking.add_all(@body(branch.body, level + 1, asking))
+        asking.add_all(@body(branch.body, level + 1, @send(branch.id, asking)))
         asking.add_all(@jumps.swap_remove(:continue_in(level + 1)) else Set())
         if asking.size == count { break }
       }
 
-      asking.union(@jumps.swap_remove(:break_from(level + 1)) else Set())
+      since(asking, :refusal(branch.id))
+        .union(@jumps.swap_remove(:break_from(level + 1)) else Set())
     }
     :exit(id, exit, _) => {
       left = @leave(id, level_left_by(exit), paths)

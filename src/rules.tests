@@ -1,20 +1,14 @@
 // Tries the rules in NOTES.md on made-up scripts.
 import random
 import ./compiler
+import ./flags { flags_of }
 import ./listing
 import ./model { Bench }
 import ./paths
 import ./replay { Plan }
-import ./samples { Body }
+import ./samples { Body, seeds_from }
 import ./sequence { Flag, Sequence, Target }
 import ./verifier { Verified }
-
-// Each generated seed stands for this many scripts.
-const scripts_per_seed = 8
-
-fn seeds_from(seed: u32) -> List<Int> {
-  List.filled_by(scripts_per_seed, i => Int(seed) * scripts_per_seed + i)
-}
 
 fn made_up_answers(sequence: Sequence, edit rng: random.Rng) -> Map<Text, List<Bool>> {
   var answers = Map<Text, List<Bool>>()
@@ -25,12 +19,6 @@ fn made_up_answers(sequence: Sequence, edit rng: random.Rng) -> Map<Text, List<B
   }
 
   answers
-}
-
-fn flags_of(sequence: Sequence) -> Set<Flag> {
-  Set.of(sequence.instructions.filter_map(instruction => {
-    if instruction is :write(flag, _) | :jump_unless(flag, _) { some(flag) } else { none }
-  }))
 }
 
 // Commands with the same text can only share an instruction if they're on one line.
@@ -81,12 +69,12 @@ test "the script, its listing and its replay agree, whichever commands fail" (se
     }
 
     text = listing.print(verified.sequence)
-    flags = flags_of(verified.sequence)
+    all_flags = flags_of(verified.sequence)
 
     var rng = random.new(script_seed)
     for bench in made_up_benches(script, verified.sequence, edit rng) {
       expected = model.interpret(script, bench)
-      expect replayed(verified, bench, leftover_flags: flags.filter(_ => rng.chance(0.5)))
+      expect replayed(verified, bench, leftover_flags: all_flags.filter(_ => rng.chance(0.5)))
         == expected
       expect model.run_listing(text, bench) == expected
     }
@@ -108,24 +96,6 @@ test "no two instructions do the same thing and go on to the same places" (seed:
       next = if instruction is :stop(_) { 0 } else { past_jumps(sequence, at + 1) }
       expect seen.add("{instruction.retargeted(to => past_jumps(sequence, to))} {next}")
     }
-  }
-}
-
-test "a duty has a flag exactly when paths disagree about it" (seed: u32) {
-  set_time_limit(120s)
-  for script_seed in seeds_from(seed) {
-    script = samples.make_up(script_seed)
-    sequence = (compiler.compile(script.source()).sequence) catch _ { continue }
-
-    var flagged = Set<(Text, Text)>()
-    for instruction in sequence.instructions {
-      if instruction is :write(flag, _) | :jump_unless(flag, _) {
-        (:owed(duty) | :held_within(duty, _)) = flag
-        flagged.add((sequence.duties[duty].name, sequence.duties[duty].cleanup))
-      }
-    }
-
-    expect flagged == paths.survey(script).disputed()
   }
 }
 
