@@ -14,5 +14,5 @@ pub fn compile(text: Str) -> Verified {
   (graph, start) = pruning.without_dead_writes(draft.nodes, draft_start)
   instructions = layout.lay_out(graph.nodes, start)
   verifier.verify(Sequence { duties: flow.duties, instructions })
-    else panic("the compiler has a bug: its sequence could miss or repeat a cleanup")
+    else panic("the compiler has a bug: its sequence could break a rule about cleanups")
 }

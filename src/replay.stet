@@ -1,4 +1,5 @@
 // Runs a sequence as the sequencer would, against an instrument that fails where it's told to.
+import ./failures { winds_down }
 import ./script { DutyId, Outcome }
 import ./sequence { Flag, Instruction }
 import ./verifier { State, Verified }
@@ -45,12 +46,24 @@ pub spec fn takes_turns(events: [Event], duty: DutyId) -> Bool {
   every count in 0..=events.size { 0 <= unpaid(events[..count], duty) <= 1 }
 }
 
+pub spec fn has_failure(events: [Event]) -> Bool { events.any(event => event.reply == :failed) }
+
+pub spec fn only_cleans_up_after_failure(events: [Event]) -> Bool {
+  every at, event in events {
+    if has_failure(events[..at]) { event.instruction is :clean_up(_, _) }
+  }
+}
+
 // This ends because each pass of a loop needs a yes, and a plan has only so many.
 pub fn replay(verified: Verified, plan: Plan) -> Run {
   // Whatever fails, each setup that succeeds gets one cleanup attempt, and there are no others.
   claim every duty in 0..verified.sequence.duties.size {
     takes_turns(result.events, duty) and unpaid(result.events, duty) == 0
   }
+
+  // Once any command has failed, even a cleanup, only cleanups are sent, and the run has failed.
+  claim only_cleans_up_after_failure(result.events)
+  claim if has_failure(result.events) { result.outcome == :failed }
 
   sequence = verified.sequence
   var instrument = Instrument { plan }, flags = copy plan.leftover_flags
@@ -64,6 +77,9 @@ pub fn replay(verified: Verified, plan: Plan) -> Run {
         is_flagged: flags.has(:owed(duty)),
       })
     }
+
+    invariant only_cleans_up_after_failure(events)
+    invariant if has_failure(events) { winds_down(sequence.instructions, at) }
 
     instruction = sequence.instructions[at]
     at += 1

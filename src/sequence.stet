@@ -31,6 +31,14 @@ pub fn Instruction.targets(self) -> List<Target> {
   }
 }
 
+// Returns none if it isn't a command.
+pub fn Instruction.on_failure(self) -> Target? {
+  match self {
+    :run(_, to) | :set_up(_, _, to) | :clean_up(_, to) | :ask(_, _, to) => to
+    :write(_, _) | :jump(_) | :jump_unless(_, _) | :stop(_) => none
+  }
+}
+
 pub fn Instruction.retargeted(self, moved: fn(Target) -> Target) -> Instruction {
   match self {
     :run(command, on_failure) => :run(command, moved(on_failure))

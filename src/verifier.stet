@@ -1,6 +1,7 @@
 // Checks a finished sequence, trusting nothing that the compiler worked out. For each duty it
 // follows every path, with each command succeeding and failing, and finds whether a cleanup can be
 // missed, repeated or attempted without a setup.
+import ./failures { every_failure_winds_down }
 import ./script { DutyId }
 import ./sequence { Instruction, Sequence, Target }
 
@@ -14,6 +15,7 @@ pub type Way = straight_on | branching | failing
 pub data States { cases: List<[Bool; 4]> }
 
 pub type Verified { pub readonly sequence: Sequence, reached: ProofOnly<List<States>> }
+  claim every_failure_winds_down(@sequence.instructions)
   claim @reached.size == @sequence.duties.size
   claim every duty, states in @reached { is_safe(@sequence.instructions, duty, states) }
 
@@ -45,6 +47,8 @@ pub spec fn leads_into(states: States, next: State?) -> Bool {
 // Returns none if some run of the sequence breaks a promise, or leaves the sequence.
 pub fn verify(take sequence: Sequence) -> Verified? {
   claim if result is some(verified) { verified.sequence == old sequence }
+
+  if not failures.check(sequence.instructions) { return none }
 
   var reached: ProofOnly<List<States>> = proof_only([])
   for duty in 0..sequence.duties.size {

@@ -45,3 +45,10 @@ test "a second setup before the cleanup is caught" { expect not passes_with(3, :
 test "a run that leaves the sequence is caught" {
   expect not passes_with(7, :jump(-1)) and not passes(sound[..7]) and not passes([])
 }
+
+test "a failure that's ignored is caught, even if every cleanup is attempted" {
+  expect not passes_with(1, :ask(wanted, 4, 6))
+  expect not passes_with(2, :set_up(0, on, 6))
+  expect not passes_with(5, :clean_up(0, 6))
+  expect not passes_with(7, :stop(:ok))
+}

@@ -1,0 +1,39 @@
+import ./script { Command }
+
+const work = Command { text: "WORK", line: 1 }
+
+// Checks a sequence whose one command, if it fails, goes on to these instructions at position 2.
+fn passes_with(after_failure: [Instruction]) -> Bool {
+  start: List<Instruction> = [:run(work, 2), :stop(:ok)]
+  check(start + after_failure)
+}
+
+test "a failure may be followed by cleanups, flags and jumps" {
+  expect passes_with([:stop(:failed)])
+  expect passes_with([
+    :jump_unless(:owed(0), 5),
+    :write(:owed(0), false),
+    :clean_up(0, 6),
+    :jump(6),
+    :stop(:failed),
+  ])
+}
+
+test "a way from a failure to stop ok is caught" {
+  expect not passes_with([:stop(:ok)])
+  expect not passes_with([:jump(1)])
+  expect not passes_with([:clean_up(0, 4), :stop(:ok), :stop(:failed)])
+  expect not passes_with([:clean_up(0, 4), :stop(:failed), :stop(:ok)])
+  expect not passes_with([:jump_unless(:owed(0), 4), :stop(:failed), :stop(:ok)])
+}
+
+test "more work after a failure is caught" {
+  command = each<Instruction>(:run(work, 3), :set_up(0, work, 3), :ask(work, 3, 3))
+  expect not passes_with([command, :stop(:failed)])
+}
+
+test "a failure that never reaches a stop is caught" {
+  expect not passes_with([:jump(2)])
+  expect not passes_with([:clean_up(0, 2), :stop(:failed)])
+  expect not passes_with([:write(:owed(0), false)]) and not passes_with([])
+}
