@@ -10,9 +10,11 @@ import ./verifier { Verified }
 
 pub fn compile(text: Str) -> Verified {
   flow = flows.build(parser.parse(text))
-  (draft, draft_start) = lowering.lower(flow, ownership.analyze(flow))
+  owed = ownership.analyze(flow)
+  overtakings = ownership.overtakings(flow, owed)
+  (draft, draft_start) = lowering.lower(flow, owed)
   (graph, start) = pruning.without_dead_writes(draft.nodes, draft_start)
   instructions = layout.lay_out(graph.nodes, start)
-  verifier.verify(Sequence { duties: flow.duties, instructions })
+  verifier.verify(Sequence { duties: flow.duties, instructions }, overtakings)
     else panic("the compiler has a bug: its sequence could break a rule about cleanups")
 }

@@ -1,4 +1,5 @@
 import ./listing
+import ./sequence { Overtaking }
 
 // Returns the listing on one line, with no comments.
 fn compiled(script: Str) -> Text {
@@ -68,6 +69,14 @@ test "a flag is only written where a later jump can read it" {
 test "a flag that a later pass reads is cleared by the cleanup" {
   sequence = compiled(a + ` while "MORE" { block now { hand a to now } }`)
   expect sequence.contains("unless a.owed; clear a.owed; send A-")
+}
+
+test "an older duty is only allowed to go first where a hand calls for it" {
+  early = Set.of([Overtaking { older: 0, newer: 1 }])
+  expect compile("{a} {b} block now \{ hand a to now }").overtakings == early
+  expect compile("block \{ {a} {b} hand b to script }").overtakings == early
+  expect compile("block \{ {a} {b} hand a to script hand b to script }").overtakings.is_empty()
+  expect compile("{a} block \{ {b} hand b to script }").overtakings.is_empty()
 }
 
 test "the way into a loop shares a path with the way around it" {

@@ -35,18 +35,9 @@ type Guard = Int?
 // A cleanup, with the flags that are read to decide on it.
 data Decision { duty: Duty, guards: List<Guard> }
 
-// Returns each path's holder of a duty, or none where it isn't owed.
-fn holders(site: ExitSite, duty: Duty) -> List<Int?> {
-  site.paths.map(path => {
-    path.promises.first_where(
-      each => each.name == duty.name and each.cleanup == duty.cleanup
-    )?.holder
-  })
-}
-
 // Returns none if the duty isn't due on any path to this exit.
 fn needed_decision(site: ExitSite, duty: Duty) -> Decision? {
-  all = holders(site, duty)
+  all = site.holders(duty)
   levels = all.filter_map(holder => holder)
   outermost_due = try levels.filter(level => level >= site.level).min()
 
@@ -126,7 +117,7 @@ fn tally(decisions: [Decision]) -> Map<Decision, Int> {
 
 // Whether a duty is owed on only some of the paths that reach an exit, or that go on from it.
 fn is_in_doubt(site: ExitSite, duty: Duty) -> Bool {
-  all = holders(site, duty)
+  all = site.holders(duty)
   stays = all.map(holder => holder is some(level) and level < site.level)
   all.has(none) and all.any(holder => holder is not none) or stays.has(true) and stays.has(false)
 }

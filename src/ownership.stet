@@ -1,6 +1,7 @@
 // Works out, for each step, which cleanups may be owed there and which blocks may hold them.
 import ./flow { Flow, Step, StepId }
 import ./script { Duty, DutyId, Level, Mistake }
+import ./sequence { Overtaking }
 
 // A cleanup that's owed on at least one of the paths to a step.
 pub data Debt {
@@ -45,6 +46,27 @@ pub fn analyze(flow: Flow) -> List<Debts?> {
 
   check_hands(flow, owed)
   owed
+}
+
+pub fn overtakings(flow: Flow, owed: [Debts?]) -> Set<Overtaking> {
+  var found = Set<Overtaking>()
+  for id, step in flow.steps {
+    :leave(level, _) = step else continue
+    debts = owed[id] else continue
+
+    var due = List<DutyId>()
+    for debt in debts {
+      if debt.may_outlive(level) {
+        for older in due {
+          if debt.older.has(older) { found.add(Overtaking { older, newer: debt.duty }) }
+        }
+      }
+
+      if debt.may_fall_due(level) { due.push(debt.duty) }
+    }
+  }
+
+  found
 }
 
 fn successors(step: Step) -> List<StepId> {

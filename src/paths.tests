@@ -2,6 +2,7 @@
 // for the compiler, but it shows exactly where paths disagree.
 import ./model { Promise, level_left_by }
 import ./samples { Body, Exit, Piece }
+import ./script { Duty }
 
 // The id of the last command that a path sent, apart from cleanups, and how that went. For a
 // question, a success is a yes and a refusal is a no.
@@ -13,6 +14,15 @@ pub data Trail { promises: List<Promise>, origin: Origin }
 pub type Paths = Set<Trail>
 
 pub data ExitSite { level: Int, paths: Paths }
+
+// Returns each path's holder of a duty, or none where it isn't owed.
+pub fn ExitSite.holders(self, duty: Duty) -> List<Int?> {
+  @paths.map(path => {
+    path.promises.first_where(
+      each => each.name == duty.name and each.cleanup == duty.cleanup
+    )?.holder
+  })
+}
 
 pub type Survey {
   pub readonly exits: Map<Int, ExitSite> = Map(),

@@ -1,8 +1,11 @@
 // Runs a sequence as the sequencer would, against an instrument that fails where it's told to.
 import ./failures { winds_down }
+import ./ordering { Place }
 import ./script { DutyId, Outcome }
-import ./sequence { Flag, Instruction }
+import ./sequence { Flag, Instruction, Overtaking, Way }
 import ./verifier { State, Verified }
+
+part proofs/replay
 
 pub data Plan {
   failing_steps: Set<Int> = Set(),  // The first command that's sent is step 1.
@@ -54,6 +57,29 @@ pub spec fn only_cleans_up_after_failure(events: [Event]) -> Bool {
   }
 }
 
+// Whether `newer` was set up while `older` was owed, and neither has been cleaned up since.
+pub spec fn is_beneath(events: [Event], older: DutyId, newer: DutyId) -> Bool {
+  last = events.last() else return false
+  earlier = events[..events.size - 1]
+  match last.instruction {
+    :set_up(duty, _, _) if duty == newer and last.reply != :failed => unpaid(earlier, older) == 1
+    :clean_up(duty, _) if duty == older or duty == newer => false
+    else => is_beneath(earlier, older, newer)
+  }
+}
+
+// `older` is never cleaned up while it's beneath `newer`, unless it may overtake that and nothing
+// has failed yet.
+pub spec fn keeps_order(events: [Event], older: DutyId, newer: DutyId, may_overtake: Bool) -> Bool {
+  every at, event in events {
+    if event.instruction is :clean_up(duty, _)
+        and duty == older
+        and is_beneath(events[..at], older, newer) {
+      may_overtake and not has_failure(events[..at])
+    }
+  }
+}
+
 // This ends because each pass of a loop needs a yes, and a plan has only so many.
 pub fn replay(verified: Verified, plan: Plan) -> Run {
   // Whatever fails, each setup that succeeds gets one cleanup attempt, and there are no others.
@@ -65,22 +91,23 @@ pub fn replay(verified: Verified, plan: Plan) -> Run {
   claim only_cleans_up_after_failure(result.events)
   claim if has_failure(result.events) { result.outcome == :failed }
 
+  // The newest setup is cleaned up first. The exception is for duties that a `hand` may part.
+  claim every older in 0..verified.sequence.duties.size {
+    every newer in 0..verified.sequence.duties.size {
+      keeps_order(result.events, older, newer, verified.overtakings.has(Overtaking {
+        older,
+        newer,
+      }))
+    }
+  }
+
   sequence = verified.sequence
   var instrument = Instrument { plan }, flags = copy plan.leftover_flags
   var events = List<Event>(), at = 0
   loop {
-    invariant every duty in 0..sequence.duties.size { takes_turns(events, duty) }
-    invariant every duty in 0..sequence.duties.size {
-      verified.can_reach(duty, State {
-        at,
-        is_owed: unpaid(events, duty) == 1,
-        is_flagged: flags.has(:owed(duty)),
-      })
-    }
+    invariant is_on_track(verified, Progress { events, at, flags })
 
-    invariant only_cleans_up_after_failure(events)
-    invariant if has_failure(events) { winds_down(sequence.instructions, at) }
-
+    spec before = Progress { events, at, flags }
     instruction = sequence.instructions[at]
     at += 1
     match instruction {
@@ -106,6 +133,8 @@ pub fn replay(verified: Verified, plan: Plan) -> Run {
       :jump_unless(flag, to) => if not flags.has(flag) { at = to }
       :stop(outcome) => return Run { events, outcome }
     }
+
+    proof stays_on_track(verified, before, Progress { events, at, flags })
   }
 }
 

@@ -122,6 +122,27 @@ test "a script is only refused for a fault that it has" (seed: u32) {
   }
 }
 
+// The verifier takes this list on trust, so a pair too many would let a wrong order through.
+test "a duty may only overtake a newer one that a hand can part it from" (seed: u32) {
+  set_time_limit(120s)
+  for script_seed in seeds_from(seed) {
+    script = samples.make_up(script_seed)
+    source = script.source()
+    verified = compiler.compile(source) catch _ { continue }
+    survey = paths.survey(script)
+    for pair in verified.overtakings {
+      older = verified.sequence.duties[pair.older]
+      newer = verified.sequence.duties[pair.newer]
+      expect source.contains("hand {older.name} ") or source.contains("hand {newer.name} ")
+      expect survey.orders.has((older.name, newer.name))
+      expect survey.exits.any((_, site) => {
+        site.holders(older).any(holder => holder is some(level) and level >= site.level)
+          and site.holders(newer).any(holder => holder is some(level) and level < site.level)
+      })
+    }
+  }
+}
+
 test "most made-up scripts compile, and many of those need each kind of flag" {
   listings = List.filled_by(200, seed => {
     listing.print(compiler.compile(samples.make_up(seed).source()).sequence) catch _ { "" }

@@ -22,6 +22,13 @@ pub type Instruction =
 
 pub data Sequence { duties: List<Duty>, instructions: List<Instruction> }
 
+// How a run goes on from an instruction. A question that's answered no branches.
+pub type Way = straight_on | branching | failing
+
+// Two duties that a `hand` may part, so that an exit leaves the older one's block and not the newer
+// one's. That's the only reason to clean up an older setup first.
+pub data Overtaking { older: DutyId, newer: DutyId }
+
 // Returns the places that it names, which don't include the next instruction.
 pub fn Instruction.targets(self) -> List<Target> {
   match self {

@@ -1,26 +1,56 @@
-// Checks a finished sequence, trusting nothing that the compiler worked out. For each duty it
-// follows every path, with each command succeeding and failing, and finds whether a cleanup can be
-// missed, repeated or attempted without a setup.
+// Checks a finished sequence. For each duty it follows every path, with each command succeeding and
+// failing, and finds whether a cleanup can be missed, repeated or attempted without a setup. It
+// also runs the checks of failures and of order. All that it takes on trust is which duties may
+// overtake.
 import ./failures { every_failure_winds_down }
+import ./ordering { Beneath, Place, Setup, is_ordered }
 import ./script { DutyId }
-import ./sequence { Instruction, Sequence, Target }
+import ./sequence { Instruction, Overtaking, Sequence, Target, Way }
 
 // Where a run is, whether it owes one duty's cleanup, and whether that duty's `owed` flag is set.
 // Any other flag is taken to go both ways.
 pub data State { at: Target, is_owed: Bool, is_flagged: Bool }
 
-pub type Way = straight_on | branching | failing
-
 // A set of states, with four cases for each instruction.
 pub data States { cases: List<[Bool; 4]> }
 
-pub type Verified { pub readonly sequence: Sequence, reached: ProofOnly<List<States>> }
+pub type Verified {
+  pub readonly sequence: Sequence,
+  pub readonly overtakings: Set<Overtaking>,
+  reached: ProofOnly<List<States>>,
+  setups: ProofOnly<List<Setup>>,
+  beneath: ProofOnly<List<Beneath>>,
+}
   claim every_failure_winds_down(@sequence.instructions)
   claim @reached.size == @sequence.duties.size
   claim every duty, states in @reached { is_safe(@sequence.instructions, duty, states) }
+  claim lists_setups(@sequence.instructions, @setups)
+  claim every duty, states in @reached { notes_debts(@setups, duty, states) }
+  claim @beneath.size == @sequence.duties.size
+  claim every newer, beneath in @beneath {
+    is_ordered(@sequence.instructions, @setups, @overtakings, newer, beneath)
+  }
 
 pub spec fn Verified.can_reach(self, duty: DutyId, state: State) -> Bool {
   0 <= duty < @reached.size and @reached[duty].has(state)
+}
+
+pub spec fn Verified.may_be_beneath(self, older: DutyId, newer: DutyId, place: Place) -> Bool {
+  0 <= newer < @beneath.size and @beneath[newer].has(place, older)
+}
+
+pub spec fn lists_setups(code: [Instruction], setups: [Setup]) -> Bool {
+  every at, instruction in code {
+    if instruction is :set_up(duty, _, _) {
+      any setup in setups { setup.at == at and setup.duty == duty }
+    }
+  }
+}
+
+pub spec fn notes_debts(setups: [Setup], duty: DutyId, states: States) -> Bool {
+  every setup in setups {
+    if states.may_owe(setup.at) { setup.owed.has(duty) }
+  }
 }
 
 // Every run starts in these states, stays in them, and does nothing wrong there.
@@ -34,7 +64,7 @@ pub spec fn is_safe(code: [Instruction], duty: DutyId, states: States) -> Bool {
 
 pub spec fn is_safe_at(code: [Instruction], duty: DutyId, states: States, state: State) -> Bool {
   0 <= state.at < code.size
-    and is_allowed(code[state.at], duty, state.is_owed)
+    and is_allowed(code[state.at], duty, state)
     and leads_into(states, after(code[state.at], duty, state, :straight_on))
     and leads_into(states, after(code[state.at], duty, state, :branching))
     and leads_into(states, after(code[state.at], duty, state, :failing))
@@ -45,18 +75,45 @@ pub spec fn leads_into(states: States, next: State?) -> Bool {
 }
 
 // Returns none if some run of the sequence breaks a promise, or leaves the sequence.
-pub fn verify(take sequence: Sequence) -> Verified? {
-  claim if result is some(verified) { verified.sequence == old sequence }
+pub fn verify(take sequence: Sequence, take overtakings: Set<Overtaking>) -> Verified? {
+  claim if result is some(verified) {
+    verified.sequence == old sequence and verified.overtakings == old overtakings
+  }
 
   if not failures.check(sequence.instructions) { return none }
 
+  var setups = find_setups(sequence.instructions)
   var reached: ProofOnly<List<States>> = proof_only([])
   for duty in 0..sequence.duties.size {
     states = try explore(sequence.instructions, duty)
+    note_debts(edit setups, duty, states)
     reached = proof_only(reached + [states])
   }
 
-  Verified { sequence, reached }
+  var beneath: ProofOnly<List<Beneath>> = proof_only([])
+  for newer in 0..sequence.duties.size {
+    found = try ordering.explore(sequence.instructions, setups, overtakings, newer)
+    beneath = proof_only(beneath + [found])
+  }
+
+  Verified { sequence, overtakings, reached, setups: proof_only(setups), beneath }
+}
+
+fn find_setups(code: [Instruction]) -> List<Setup> {
+  claim lists_setups(code, result)
+
+  var setups = List<Setup>()
+  for at, instruction in code {
+    if instruction is :set_up(duty, _, _) { setups.push(Setup { at, duty, owed: [] }) }
+  }
+
+  setups
+}
+
+fn note_debts(edit setups: List<Setup>, duty: DutyId, states: States) {
+  for edit setup in setups {
+    if states.may_owe(setup.at) { setup.owed.push(duty) }
+  }
 }
 
 fn explore(code: [Instruction], duty: DutyId) -> States? {
@@ -74,7 +131,7 @@ fn explore(code: [Instruction], duty: DutyId) -> States? {
     }
 
     instruction = code[state.at]
-    if not is_allowed(instruction, duty, state.is_owed) { return none }
+    if not is_allowed(instruction, duty, state) { return none }
     if not search.visit(after(instruction, duty, state, :straight_on)) { return none }
     if not search.visit(after(instruction, duty, state, :branching)) { return none }
     if not search.visit(after(instruction, duty, state, :failing)) { return none }
@@ -114,15 +171,21 @@ pub fn States.has(self, state: State) -> Bool {
   0 <= state.at < @cases.size and @cases[state.at][state.case()]
 }
 
+pub fn States.may_owe(self, at: Target) -> Bool {
+  @has(State { at, is_owed: true, is_flagged: false })
+    or @has(State { at, is_owed: true, is_flagged: true })
+}
+
 fn State.case(self) -> Int {
   (if @is_owed { 2 } else { 0 }) + (if @is_flagged { 1 } else { 0 })
 }
 
-pub fn is_allowed(instruction: Instruction, duty: DutyId, is_owed: Bool) -> Bool {
+pub fn is_allowed(instruction: Instruction, duty: DutyId, state: State) -> Bool {
   match instruction {
-    :set_up(which, _, _) if which == duty => not is_owed
-    :clean_up(which, _) if which == duty => is_owed
-    :stop(_) => not is_owed
+    :set_up(which, _, _) if which == duty => not state.is_owed
+    :clean_up(which, _) if which == duty => state.is_owed
+    :jump_unless(:owed(which), _) if which == duty => state.is_flagged == state.is_owed
+    :stop(_) => not state.is_owed
     else => true
   }
 }

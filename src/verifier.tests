@@ -4,7 +4,8 @@ const on = Command { text: "ON", line: 1 }
 const wanted = Command { text: "WANTED", line: 1 }
 
 fn passes(instructions: [Instruction]) -> Bool {
-  verify(Sequence { duties: [Duty { name: "lamp", cleanup: "OFF" }], instructions }) is not none
+  verify(Sequence { duties: [Duty { name: "lamp", cleanup: "OFF" }], instructions }, Set())
+    is not none
 }
 
 const sound: List<Instruction> = [
@@ -38,6 +39,11 @@ test "a cleanup that isn't owed is caught" {
   expect not passes_with(2, :set_up(0, on, 5))
   expect not passes_with(5, :clean_up(0, 5))
   expect not passes_with(6, :jump(4))
+}
+
+test "a flag that's read when it doesn't match what's owed is caught" {
+  expect passes([:write(:owed(0), false), :jump_unless(:owed(0), 2), :stop(:ok)])
+  expect not passes([:write(:owed(0), true), :jump_unless(:owed(0), 2), :stop(:ok)])
 }
 
 test "a second setup before the cleanup is caught" { expect not passes_with(3, :jump(2)) }

@@ -25,3 +25,13 @@ awk 'BEGIN {
 yeses=$(awk 'BEGIN { for (i = 1; i < 1000; i++) printf "yes,"; print "yes" }')
 "$PROGRAM" replay deep.obs --answer "DEEPER=$yeses" --fail 2000 > out
 grep -qxF 'stop failed: 999 setups succeeded, 999 cleanups attempted' out
+
+# 1,000 duties that are set up in one order and then in the other, so that every pair has two orders.
+awk 'BEGIN {
+  print "block {"
+  for (i = 0; i < 1000; i++) printf "setup s%d \"ON\" cleanup \"OFF %d\"\n", i, i
+  print "}"
+  for (i = 999; i >= 0; i--) printf "setup s%d \"ON\" cleanup \"OFF %d\"\n", i, i
+}' > reversed.obs
+"$PROGRAM" replay reversed.obs --fail 3001 > out
+grep -qxF 'check s0 by hand: its cleanup failed at step 3001' out

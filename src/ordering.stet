@@ -1,0 +1,230 @@
+// Checks that a sequence cleans up the newest setup first. For each duty it follows every path from
+// that duty's setups to its cleanup, carrying the older duties that may still be owed beneath it.
+import ./script { DutyId }
+import ./sequence { Instruction, Overtaking, Target, Way }
+
+// A setup instruction, with the duties that may be owed when it runs.
+pub data Setup { at: Size, duty: DutyId, owed: List<DutyId> }
+
+pub data Place { at: Target, has_failed: Bool }
+
+// The older duties that may be owed beneath one duty, at each place. Most places share a set.
+pub type Beneath { sets: List<Set<DutyId>>, set_at: List<[SetId; 2]> }
+  claim every ids in @set_at { 0 <= ids[0] < @sets.size and 0 <= ids[1] < @sets.size }
+
+// A position in `Beneath.sets`.
+type SetId = Int
+
+pub spec fn Beneath.has(self, place: Place, older: DutyId) -> Bool {
+  0 <= place.at < @set_at.size and @set_has(@id_at(place), older)
+}
+
+fn Beneath.id_at(self, place: Place) -> SetId { @set_at[place.at][Int(place.has_failed)] }
+
+spec fn Beneath.set_has(self, id: SetId, older: DutyId) -> Bool {
+  0 <= id < @sets.size and @sets[id].has(older)
+}
+
+// What's owed at a setup of `newer` stays beneath it until one of the two is settled, and is only
+// cleaned up first where that's allowed.
+pub spec fn is_ordered(
+  code: [Instruction],
+  setups: [Setup],
+  allowed: Set<Overtaking>,
+  newer: DutyId,
+  beneath: Beneath,
+) -> Bool {
+  starts_at(setups, newer, beneath) and every place: Place {
+    every older: DutyId {
+      if beneath.has(place, older) { is_ordered_at(code, allowed, newer, beneath, place, older) }
+    }
+  }
+}
+
+pub spec fn starts_at(setups: [Setup], newer: DutyId, beneath: Beneath) -> Bool {
+  every setup in setups {
+    every older: DutyId {
+      if setup.duty == newer and setup.owed.has(older) {
+        beneath.has(Place { at: setup.at + 1, has_failed: false }, older)
+      }
+    }
+  }
+}
+
+pub spec fn is_ordered_at(
+  code: [Instruction],
+  allowed: Set<Overtaking>,
+  newer: DutyId,
+  beneath: Beneath,
+  place: Place,
+  older: DutyId,
+) -> Bool {
+  0 <= place.at < code.size
+    and (code[place.at] is not :clean_up(duty, _)
+      or duty != older
+      or may_overtake(allowed, older, newer, place))
+    and is_carried(code[place.at], newer, beneath, place, older, :straight_on)
+    and is_carried(code[place.at], newer, beneath, place, older, :branching)
+    and is_carried(code[place.at], newer, beneath, place, older, :failing)
+}
+
+pub spec fn is_carried(
+  instruction: Instruction,
+  newer: DutyId,
+  beneath: Beneath,
+  place: Place,
+  older: DutyId,
+  way: Way,
+) -> Bool {
+  next_place(instruction, place, way) is not some(next)
+    or settled(instruction, way) == older
+    or settled(instruction, way) == newer
+    or beneath.has(next, older)
+}
+
+// A failure leaves every block at once, so nothing overtakes after one.
+pub fn may_overtake(allowed: Set<Overtaking>, older: DutyId, newer: DutyId, place: Place) -> Bool {
+  not place.has_failed and allowed.has(Overtaking { older, newer })
+}
+
+// Returns none if some run may clean up an older duty too soon.
+pub fn explore(
+  code: [Instruction],
+  setups: [Setup],
+  allowed: Set<Overtaking>,
+  newer: DutyId,
+) -> Beneath? {
+  claim if result is some(beneath) { is_ordered(code, setups, allowed, newer, beneath) }
+
+  nothing = Beneath { sets: [Set()], set_at: List.filled(code.size, [0; 2]) }
+  var search = Search { found: nothing, waiting: [] }
+  for index, setup in setups {
+    invariant starts_at(setups[..index], newer, search.found)
+    invariant every each: Place {
+      every older: DutyId {
+        if search.found.has(each, older) { search.waiting.has(each) }
+      }
+    }
+
+    if setup.duty != newer { continue }
+    id = search.add_set(Set.of(setup.owed))
+    if not search.visit(Place { at: setup.at + 1, has_failed: false }, id) { return none }
+  }
+
+  while search.waiting.pop() is some(place) {
+    invariant starts_at(setups, newer, search.found)
+    invariant every each: Place {
+      every older: DutyId {
+        if search.found.has(each, older) {
+          search.waiting.has(each) or is_ordered_at(code, allowed, newer, search.found, each, older)
+        }
+      }
+    }
+
+    instruction = code[place.at]
+    id = search.found.id_at(place)
+    if instruction is :clean_up(older, _)
+        and search.found.sets[id].has(older)
+        and not may_overtake(allowed, older, newer, place) {
+      return none
+    }
+
+    if not search.follow(instruction, newer, place, id, :straight_on) { return none }
+    if not search.follow(instruction, newer, place, id, :branching) { return none }
+    if not search.follow(instruction, newer, place, id, :failing) { return none }
+  }
+
+  search.found
+}
+
+type Search { found: Beneath, waiting: List<Place> }
+
+// Nothing is forgotten, and each place that has gained a duty is waiting for another look.
+spec fn Search.grew_from(self, earlier: Search) -> Bool {
+  earlier.found.sets.is_prefix_of(@found.sets)
+    and (every place: Place {
+      if earlier.waiting.has(place) { @waiting.has(place) }
+    })
+    and every place: Place {
+      every older: DutyId {
+        if earlier.found.has(place, older) {
+          @found.has(place, older)
+        } else {
+          not @found.has(place, older) or @waiting.has(place)
+        }
+      }
+    }
+}
+
+// Carries a set one way from an instruction. Returns false if that leaves the sequence.
+fn Search.follow(
+  edit self,
+  instruction: Instruction,
+  newer: DutyId,
+  place: Place,
+  id: SetId,
+  way: Way,
+) -> Bool {
+  claim @grew_from(old self)
+  claim every older: DutyId {
+    if result and (old @found).set_has(id, older) {
+      is_carried(instruction, newer, @found, place, older, way)
+    }
+  }
+
+  next = next_place(instruction, place, way) else return true
+  gone = settled(instruction, way)
+  if gone == newer { return true }
+  if gone is some(older) and @found.sets[id].has(older) {
+    var rest = @found.sets[id]
+    rest.swap_remove(older)
+    return @visit(next, @add_set(rest))
+  }
+
+  @visit(next, id)
+}
+
+// Returns false if the place is outside the sequence.
+fn Search.visit(edit self, place: Place, id: SetId) -> Bool {
+  claim @grew_from(old self)
+  claim every older: DutyId {
+    if result and (old @found).set_has(id, older) { @found.has(place, older) }
+  }
+
+  if not 0 <= place.at < @found.set_at.size { return false }
+  known = @found.id_at(place)
+  if known == id or @found.sets[known].has_all(@found.sets[id]) { return true }
+
+  merged = if @found.sets[id].has_all(@found.sets[known]) {
+    id
+  } else {
+    @add_set(@found.sets[known].union(@found.sets[id]))
+  }
+
+  @found.set_at[place.at][Int(place.has_failed)] = merged
+  @waiting.push(place)
+  true
+}
+
+fn Search.add_set(edit self, take set: Set<DutyId>) -> SetId {
+  @found.sets.push(set)
+  @found.sets.size - 1
+}
+
+// Returns none if the instruction can't go that way.
+pub fn next_place(instruction: Instruction, place: Place, way: Way) -> Place? {
+  match (instruction, way) {
+    (_, :failing) => Place { at: try instruction.on_failure(), has_failed: true }
+    (:ask(_, at, _) | :jump(at) | :jump_unless(_, at), :branching) => Place { ..place, at }
+    (_, :branching) | (:jump(_) | :stop(_), :straight_on) => none
+    (_, :straight_on) => Place { ..place, at: place.at + 1 }
+  }
+}
+
+// Returns the duty that can't be owed once the instruction has gone that way.
+pub fn settled(instruction: Instruction, way: Way) -> DutyId? {
+  match (instruction, way) {
+    (:clean_up(duty, _), _) | (:jump_unless(:owed(duty), _), :branching) => duty
+    else => none
+  }
+}
