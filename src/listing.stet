@@ -5,21 +5,42 @@ import ./sequence { Flag, Instruction, Sequence, Target }
 const comment_column = 56
 
 // Makes names unique by numbering the repeats, as in lamp, lamp.2 and lamp.3.
-type Names { uses: Map<Text, Int> = Map() }
+type Names { uses: Map<Text, Int> = Map(), given: Set<Text> = Set() }
 
 fn Names.unique(edit self, name: Str) -> Text {
+  claim not (old @given).has(result)
+  claim every each: Text {
+    @given.has(each) == (each == result or (old @given).has(each))
+  }
+
   edit uses = @uses.get_or_insert(name, 0)
-  uses += 1
-  if uses == 1 { name } else { "{name}.{uses}" }
+  loop {
+    uses += 1
+    numbered: Text = if uses == 1 { name } else { "{name}.{uses}" }
+    if @given.add(numbered) { return numbered }
+  }
 }
 
 type Printer { duties: [Duty], flag_prefixes: List<Text>, labels: Map<Target, Text> }
+  claim are_distinct(@flag_prefixes)
+  claim are_distinct_labels(@labels)
+
+spec fn are_distinct(names: [Text]) -> Bool {
+  every i in 0..names.size {
+    every j in 0..i { names[i] != names[j] }
+  }
+}
+
+spec fn are_distinct_labels(labels: Map<Target, Text>) -> Bool {
+  every at, label in labels {
+    every other_at, other in labels { label != other or at == other_at }
+  }
+}
 
 pub fn print(sequence: Sequence) -> Text {
-  var names = Names {}
   printer = Printer {
     duties: sequence.duties,
-    flag_prefixes: sequence.duties.map(duty => names.unique(duty.name)),
+    flag_prefixes: flag_prefixes(sequence.duties),
     labels: labels(sequence),
   }
 
@@ -39,7 +60,22 @@ pub fn print(sequence: Sequence) -> Text {
 // Returns a command as a script spells it.
 pub fn quoted(command: Str) -> Text { `"` + command.replace(`\`, `\\`).replace(`"`, `\"`) + `"` }
 
+fn flag_prefixes(duties: [Duty]) -> List<Text> {
+  claim result.size == duties.size and are_distinct(result)
+
+  var names = Names {}, prefixes = List<Text>()
+  for duty in duties {
+    invariant every prefix in prefixes { names.given.has(prefix) }
+
+    prefixes.push(names.unique(duty.name))
+  }
+
+  prefixes
+}
+
 fn labels(sequence: Sequence) -> Map<Target, Text> {
+  claim are_distinct_labels(result)
+
   var is_target = List.filled(sequence.instructions.size, false)
   for at, instruction in sequence.instructions {
     if falls_through_on_failure(at, instruction) { continue }
@@ -48,6 +84,8 @@ fn labels(sequence: Sequence) -> Map<Target, Text> {
 
   var names = Names {}, labels = Map<Target, Text>()
   for at, instruction in sequence.instructions {
+    invariant every _, label in labels { names.given.has(label) }
+
     if is_target[at] {
       labels[at] = names.unique(label_for(instruction, sequence.duties))
     }
@@ -97,6 +135,12 @@ fn Printer.flag_name(self, flag: Flag) -> Text {
     :owed(duty) => "{@flag_prefixes[duty]}.owed"
     :held_within(duty, level) => "{@flag_prefixes[duty]}.within_{level}"
   }
+}
+
+// Two flags that shared a name would be one flag to the sequencer.
+pub proof fn flag_names_differ(printer: Printer, a: Flag, b: Flag) {
+  require a != b
+  claim if printer.flag_name(a) returns x and printer.flag_name(b) returns y { x != y }
 }
 
 // Says where a command comes from. Returns none for any other instruction.
