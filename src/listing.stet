@@ -1,6 +1,9 @@
 // Prints a sequence. README.md describes the format.
-import ./script { Duty }
+import ./reading { Token, is_word, is_writable, spelled }
+import ./script { Duty, DutyId }
 import ./sequence { Flag, Instruction, Sequence, Target }
+
+part proofs/listing
 
 const comment_column = 56
 
@@ -8,6 +11,7 @@ const comment_column = 56
 type Names { uses: Map<Text, Int> = Map(), given: Set<Text> = Set() }
 
 fn Names.unique(edit self, name: Str) -> Text {
+  claim if is_word(name) { is_word(result) }
   claim not (old @given).has(result)
   claim every each: Text {
     @given.has(each) == (each == result or (old @given).has(each))
@@ -24,6 +28,8 @@ fn Names.unique(edit self, name: Str) -> Text {
 type Printer { duties: [Duty], flag_prefixes: List<Text>, labels: Map<Target, Text> }
   claim are_distinct(@flag_prefixes)
   claim are_distinct_labels(@labels)
+  claim every prefix in @flag_prefixes { is_word(prefix) }
+  claim every _, label in @labels { is_word(label) }
 
 spec fn are_distinct(names: [Text]) -> Bool {
   every i in 0..names.size {
@@ -47,21 +53,24 @@ pub fn print(sequence: Sequence) -> Text {
   var text = ""
   for at, instruction in sequence.instructions {
     if printer.labels.get(at) is some(label) { text.add("{label}:\n") }
-    code = printer.code(at, instruction)
-    text.add(match purpose(instruction, sequence.duties) {
-      some(comment) => "  {code.pad_end(comment_column)}  # {comment}\n"
-      none => "  {code}\n"
-    })
+    text.add("{printer.line(at, instruction)}\n")
   }
 
   text
 }
 
 // Returns a command as a script spells it.
-pub fn quoted(command: Str) -> Text { `"` + command.replace(`\`, `\\`).replace(`"`, `\"`) + `"` }
+pub fn quoted(command: Str) -> Text {
+  claim result.bytes == reading.spelling(:string(command)) by {
+    reading.escapes_by_replacing(command)
+  }
+
+  `"` + command.replace(`\`, `\\`).replace(`"`, `\"`) + `"`
+}
 
 fn flag_prefixes(duties: [Duty]) -> List<Text> {
   claim result.size == duties.size and are_distinct(result)
+  claim every prefix in result { is_word(prefix) }
 
   var names = Names {}, prefixes = List<Text>()
   for duty in duties {
@@ -75,6 +84,7 @@ fn flag_prefixes(duties: [Duty]) -> List<Text> {
 
 fn labels(sequence: Sequence) -> Map<Target, Text> {
   claim are_distinct_labels(result)
+  claim every _, label in result { is_word(label) }
 
   var is_target = List.filled(sequence.instructions.size, false)
   for at, instruction in sequence.instructions {
@@ -100,6 +110,8 @@ fn falls_through_on_failure(at: Target, instruction: Instruction) -> Bool {
 }
 
 fn label_for(instruction: Instruction, duties: [Duty]) -> Text {
+  claim is_word(result)
+
   match instruction {
     :run(command, _) | :set_up(_, command, _) | :ask(command, _, _) => "line_{command.line}"
     :clean_up(duty, _) => "cleanup_{duties[duty].name}"
@@ -111,7 +123,29 @@ fn label_for(instruction: Instruction, duties: [Duty]) -> Text {
   }
 }
 
+fn Printer.line(self, at: Target, instruction: Instruction) -> Text {
+  claim reading.tokens(result) == @tokens(at, instruction) and not result.has('\n')
+  claim @tokens(at, instruction).all(is_writable)
+
+  code = @code(at, instruction)
+  comment = purpose(instruction, @duties) else {
+    proof reading.line_reads_back(@tokens(at, instruction), code)
+    return "  {code}"
+  }
+
+  proof reading.comment_is_ignored(
+    @tokens(at, instruction),
+    code,
+    comment_column - code.char_count(),
+    comment,
+  )
+  "  {code.pad_end(comment_column)}  # {comment}"
+}
+
 fn Printer.code(self, at: Target, instruction: Instruction) -> Text {
+  claim [' '] + result.bytes == spelled(@tokens(at, instruction))
+  claim @tokens(at, instruction).all(is_writable)
+
   match instruction {
     :run(command, on_failure) | :set_up(_, command, on_failure) =>
       "send {quoted(command.text)} on-fail {@labels[on_failure]}"
@@ -131,6 +165,8 @@ fn Printer.code(self, at: Target, instruction: Instruction) -> Text {
 }
 
 fn Printer.flag_name(self, flag: Flag) -> Text {
+  claim @flag_token(flag) == :word(result) and is_word(result)
+
   match flag {
     :owed(duty) => "{@flag_prefixes[duty]}.owed"
     :held_within(duty, level) => "{@flag_prefixes[duty]}.within_{level}"
@@ -145,6 +181,8 @@ pub proof fn flag_names_differ(printer: Printer, a: Flag, b: Flag) {
 
 // Says where a command comes from. Returns none for any other instruction.
 pub fn purpose(instruction: Instruction, duties: [Duty]) -> Text? {
+  claim if result is some(text) { not text.has('\n') }
+
   match instruction {
     :run(command, _) | :ask(command, _, _) => "line {command.line}"
     :set_up(duty, command, _) => "line {command.line}, sets up {duties[duty].name}"

@@ -1,11 +1,11 @@
 // Reads a script's text. README.md has the syntax.
 import scan
-import ./script { Branch, Command, Duty, DutyId, Level, Mistake, Script, Statement }
+import ./script { Branch, Command, Duty, DutyId, Level, Mistake, Script, Statement, is_name_byte }
 
 // Blocks are read and lowered by recursion, so this keeps a script from overflowing the stack.
 const max_level = 1000
 
-const word_bytes = ascii_set_where(c => c is 'a'..='z' | 'A'..='Z' | '0'..='9' | '_')
+const word_bytes = ascii_set_where(is_name_byte)
 
 const keywords: List<Text> = [
   "as", "block", "break", "cleanup", "continue", "do", "else", "fail", "hand", "if", "return",

@@ -6,10 +6,16 @@ pub type Level = Int
 // A position in `Script.duties`.
 pub type DutyId = Int
 
-// A promise to clean up. Setups that give the same name and the same cleanup make the same promise.
-pub data Duty { name: Text, cleanup: Text }
+// These two hold nothing that would break a listing's lines or words apart.
+pub type Name = Text where it.size > 0 and it.bytes.all(is_name_byte)
+pub type CommandText = Text where not it.has('\n')
 
-pub data Command { text: Text, line: Int }
+pub fn is_name_byte(c: u8) -> Bool { c is 'a'..='z' | 'A'..='Z' | '0'..='9' | '_' }
+
+// A promise to clean up. Setups that give the same name and the same cleanup make the same promise.
+pub data Duty { name: Name, cleanup: CommandText }
+
+pub data Command { text: CommandText, line: Int }
 
 pub data Script { duties: List<Duty>, body: List<Statement> }
 
