@@ -6,9 +6,7 @@ import ./script { Duty }
 import ./sequence { Flag, Sequence, Target }
 
 pub fn flags_of(sequence: Sequence) -> Set<Flag> {
-  Set.of(sequence.instructions.filter_map(instruction => {
-    if instruction is :write(flag, _) | :jump_unless(flag, _) { some(flag) } else { none }
-  }))
+  Set.of(sequence.instructions.filter_map(instruction => instruction.flag()))
 }
 
 test "a duty has a flag exactly when paths disagree about it" (seed: u32) {

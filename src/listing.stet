@@ -1,5 +1,5 @@
 // Prints a sequence. README.md describes the format.
-import ./reading { Token, is_word, is_writable, spelled }
+import ./reading { Page, Token, is_word, is_writable, spelled }
 import ./script { Duty, DutyId }
 import ./sequence { Flag, Instruction, Sequence, Target }
 
@@ -44,6 +44,8 @@ spec fn are_distinct_labels(labels: Map<Target, Text>) -> Bool {
 }
 
 pub fn print(sequence: Sequence) -> Text {
+  claim reading.read(result).is_listing_of(sequence)
+
   printer = Printer {
     duties: sequence.duties,
     flag_prefixes: flag_prefixes(sequence.duties),
@@ -52,10 +54,22 @@ pub fn print(sequence: Sequence) -> Text {
 
   var text = ""
   for at, instruction in sequence.instructions {
-    if printer.labels.get(at) is some(label) { text.add("{label}:\n") }
-    text.add("{printer.line(at, instruction)}\n")
+    invariant reading.has_whole_lines(text)
+    invariant printer.has_printed(reading.read(text), sequence.instructions, at, at)
+
+    if printer.labels.get(at) is some(label) {
+      proof reading.label_reads_back(label)
+      proof reading.one_more_line(text, label.bytes + ":")
+      text.add("{label}:\n")
+    }
+
+    prove printer.has_printed(reading.read(text), sequence.instructions, at, at + 1)
+    line = printer.line(at, instruction)
+    proof reading.one_more_line(text, line)
+    text.add("{line}\n")
   }
 
+  proof page_is_listing(printer, reading.read(text), sequence)
   text
 }
 
@@ -84,6 +98,7 @@ fn flag_prefixes(duties: [Duty]) -> List<Text> {
 
 fn labels(sequence: Sequence) -> Map<Target, Text> {
   claim are_distinct_labels(result)
+  claim every at, _ in result { 0 <= at < sequence.instructions.size }
   claim every _, label in result { is_word(label) }
 
   var is_target = List.filled(sequence.instructions.size, false)

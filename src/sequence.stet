@@ -46,6 +46,11 @@ pub fn Instruction.on_failure(self) -> Target? {
   }
 }
 
+// Returns the flag that it reads or writes.
+pub fn Instruction.flag(self) -> Flag? {
+  if self is :write(flag, _) | :jump_unless(flag, _) { flag } else { none }
+}
+
 pub fn Instruction.retargeted(self, moved: fn(Target) -> Target) -> Instruction {
   match self {
     :run(command, on_failure) => :run(command, moved(on_failure))

@@ -50,3 +50,29 @@ spec fn Printer.flag_token(self, flag: Flag) -> Token {
     else => :word("")
   }
 }
+
+// The page holds the statements before `count`, and the labels before `label_count`.
+spec fn Printer.has_printed(
+  self,
+  page: Page,
+  code: [Instruction],
+  count: Int,
+  label_count: Int,
+) -> Bool {
+  page.statements.size == count
+    and count <= code.size
+    and (every at in 0..count {
+      page.statements[at] == @tokens(at, code[at]) and page.statements[at].all(is_writable)
+    })
+    and (every (name, at) in page.labels { @label_token(at) == :word(name) and name.size > 0 })
+    and every at, label in @labels { at >= label_count or page.labels.has((label, at)) }
+}
+
+proof fn page_is_listing(printer: Printer, page: Page, sequence: Sequence) {
+  require printer.duties == sequence.duties
+  require printer.has_printed(
+    page, sequence.instructions, sequence.instructions.size, sequence.instructions.size,
+  )
+  require every at, _ in printer.labels { 0 <= at < sequence.instructions.size }
+  claim page.is_listing_of(sequence)
+}

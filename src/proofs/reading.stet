@@ -112,3 +112,29 @@ proof fn comment_has_no_tokens(spaces: [u8], comment: [u8]) {
 
   if spaces.size > 0 { comment_has_no_tokens(spaces[1..], comment) }
 }
+
+pub spec fn has_whole_lines(text: [u8]) -> Bool { text.size == 0 or text[text.size - 1] == '\n' }
+
+pub proof fn one_more_line(text: [u8], line: [u8]) {
+  require has_whole_lines(text), not line.has('\n')
+  claim read(text + line + "\n") == read(text).with_line(tokens(line))
+
+  parts_join(text + line, '\n', [])
+  prove read(text + line + "\n") == read(text + line)
+  if text.size > 0 {
+    start = text[..text.size - 1]
+    parts_join(start, '\n', line)
+    parts_join(start, '\n', [])
+    prove text == start + ['\n'] + [] and text + line == start + ['\n'] + line
+    prove read(text) == read(start)
+  } else {
+    parts_one(line, '\n')
+  }
+}
+
+pub proof fn label_reads_back(label: [u8]) {
+  require is_word(label)
+  claim tokens(label + ":") == [:word(label + ":")]
+
+  token_reads_back(:word(label + ":"), [])
+}
