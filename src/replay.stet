@@ -1,7 +1,7 @@
 // Runs a sequence as the sequencer would, against an instrument that fails where it's told to.
 import ./failures { winds_down }
 import ./ordering { Place }
-import ./script { DutyId, Outcome }
+import ./script { Duty, DutyId, Outcome }
 import ./sequence { Flag, Instruction, Overtaking, Way }
 import ./verifier { State, Verified }
 
@@ -80,8 +80,27 @@ pub spec fn keeps_order(events: [Event], older: DutyId, newer: DutyId, may_overt
   }
 }
 
+// Each event has its instruction's own command, and fails exactly where the plan says.
+pub spec fn follows_plan(events: [Event], duties: [Duty], plan: Plan) -> Bool {
+  every at, event in events {
+    has_own_command(event, duties)
+      and (event.reply == :failed)
+        == (plan.failing_steps.has(at + 1) or plan.failing_commands.has(event.command))
+  }
+}
+
+pub spec fn has_own_command(event: Event, duties: [Duty]) -> Bool {
+  match event.instruction {
+    :run(command, _) | :set_up(_, command, _) | :ask(command, _, _) => event.command == command.text
+    :clean_up(duty, _) => 0 <= duty < duties.size and event.command == duties[duty].cleanup
+    :write(_, _) | :jump(_) | :jump_unless(_, _) | :stop(_) => false
+  }
+}
+
 // This ends because each pass of a loop needs a yes, and a plan has only so many.
 pub fn replay(verified: Verified, plan: Plan) -> Run {
+  claim follows_plan(result.events, verified.sequence.duties, plan)
+
   // Whatever fails, each setup that succeeds gets one cleanup attempt, and there are no others.
   claim every duty in 0..verified.sequence.duties.size {
     takes_turns(result.events, duty) and unpaid(result.events, duty) == 0
@@ -105,6 +124,8 @@ pub fn replay(verified: Verified, plan: Plan) -> Run {
   var instrument = Instrument { plan }, flags = copy plan.leftover_flags
   var events = List<Event>(), at = 0
   loop {
+    invariant follows_plan(events, sequence.duties, plan) and instrument.steps == events.size
+    invariant identical(instrument.plan, plan)
     invariant is_on_track(verified, Progress { events, at, flags })
 
     spec before = Progress { events, at, flags }
