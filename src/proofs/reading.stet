@@ -35,7 +35,6 @@ pub proof fn escapes_by_replacing(text: [u8]) {
   if text.size > 0 {
     escapes_by_replacing(text[1..])
     rest = text[1..].replace(`\`, `\\`)
-    prove text == [text[0]] + text[1..]
     replaces_first(text[0], text[1..], '\\', `\\`)
     replaces_first(text[0], rest, '"', `\"`)
     replaces_first('\\', [text[0]] + rest, '"', `\"`)
@@ -48,16 +47,6 @@ proof fn replaces_first(first: u8, rest: [u8], c: u8, by: [u8]) {
 
   text = [first] + rest
   prove text[1..] == rest
-  prove every at in 0..rest.size { appears_at(text, [c], at + 1) == appears_at(rest, [c], at) }
-  prove appears_at(text, [c], 0) == (first == c)
-  if first == c {
-    prove text.find_bytes([c]) == 0
-  } else if rest.find_bytes([c]) is some(at) {
-    prove text.find_bytes([c]) == at + 1
-    prove text[..at + 1] == [first] + rest[..at] and text[at + 2..] == rest[at + 1..]
-  } else {
-    prove text.find_bytes([c]) is none
-  }
 }
 
 proof fn string_reads_back(text: [u8], rest: [u8]) {
@@ -91,7 +80,6 @@ pub proof fn line_reads_back(line: [Token], code: [u8]) {
   claim tokens("  " + code) == line and not code.has('\n')
 
   tokens_read_back(line, [])
-  prove ("  " + code)[1..] == spelled(line) + []
 }
 
 pub proof fn comment_is_ignored(line: [Token], code: [u8], padding: Int, comment: [u8]) {
@@ -103,7 +91,6 @@ pub proof fn comment_is_ignored(line: [Token], code: [u8], padding: Int, comment
   rest = spaces + ['#'] + (" " + comment)
   comment_has_no_tokens(spaces, " " + comment)
   tokens_read_back(line, rest)
-  prove ("  " + code + repeated_byte(' ', padding) + "  # " + comment)[1..] == spelled(line) + rest
 }
 
 proof fn comment_has_no_tokens(spaces: [u8], comment: [u8]) {
@@ -135,6 +122,4 @@ pub proof fn one_more_line(text: [u8], line: [u8]) {
 pub proof fn label_reads_back(label: [u8]) {
   require is_word(label)
   claim tokens(label + ":") == [:word(label + ":")]
-
-  token_reads_back(:word(label + ":"), [])
 }

@@ -103,7 +103,6 @@ proof fn stays_in_order(
   next = Place { at: to.at, has_failed: has_failure(to.events) }
   way = way_taken(instruction, from, to)
   takes_way(verified.sequence.instructions, from, to)
-  prove 0 <= to.at < verified.sequence.instructions.size
   prove ordering.next_place(instruction, place, way) == next
 
   if is_beneath(from.events, older, newer) {
@@ -122,9 +121,7 @@ proof fn stays_in_order(
     prove verified.may_be_beneath(older, newer, next)
   }
 
-  prove from.events == to.events[..from.events.size]
   prove every at in 0..from.events.size { to.events[..at] == from.events[..at] }
-  prove keeps_order(to.events, older, newer, verified.overtakings.has(Overtaking { older, newer }))
 }
 
 spec fn way_taken(instruction: Instruction, from: Progress, to: Progress) -> Way {
@@ -156,8 +153,11 @@ proof fn stays_on_track(verified: Verified, from: Progress, to: Progress) {
   require is_step(verified.sequence.instructions, from, to), is_on_track(verified, from)
   claim is_on_track(verified, to)
 
-  duties = verified.sequence.duties.size
+  // Each of the three parts is kept by a step: the failures, each duty's count and each pair's
+  // order.
   still_heeds_failure(verified, from, to)
+
+  duties = verified.sequence.duties.size
   prove every duty in 0..duties { is_counted(verified, to, duty) } by {
     stays_counted(verified, from, to, duty)
   }
