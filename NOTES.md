@@ -10,7 +10,9 @@
   further out or further in than the block that holds the duty now.
 - **What counts as paths that disagree?** Copying the rest of the script for each path would do away
   with every flag. Here only cleanups are ever copied, so paths disagree if they reach the same exit
-  of the script as it's written, and only some of them owe the cleanup there.
+  of the script as it's written, and only some of them owe the cleanup there. A cleanup that
+  fails is part of its exit. So the path after it may read a flag that the exit's paths disagree
+  about, even if those on which that cleanup runs all agree.
 
 ## Rules that must always hold
 1. Whatever I set up successfully gets exactly one cleanup attempt, however the script ends.

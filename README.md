@@ -116,22 +116,46 @@ Each of these options can be repeated.
 ## What's proved, and what's tested
 
 **Checked on every compile, by a check that's proved.** Before it prints anything, the compiler
-follows every path through the finished sequence, and panics if one could miss or repeat a cleanup.
-It's proved that when a sequence passes, each replay of it that ends has made exactly one cleanup
-attempt for each setup that succeeded, after that setup and before the next of the same duty, and no
-other attempts. That holds whichever commands fail, cleanups included, whatever the answers are, and
-whatever flags an earlier script left set.
+follows every path through the finished sequence, and panics if one could break a rule below. It's
+proved that when a sequence passes, these hold for each replay of it that ends, whichever commands
+fail, whatever the answers are, and whatever flags an earlier script left set.
 
-**Only tested,** mostly on made-up scripts against plain models (src/rules.tests):
+- Each setup that succeeded gets exactly one cleanup attempt, after that setup and before the next
+  of the same duty, and there are no other attempts.
+- Once any command has failed, even a cleanup, only cleanups are sent, and it stops as `failed`.
+- After a failure, what's still owed is cleaned up newest setup first.
+- Until then it's newest first too, except for the pairs of duties that the compiler lists as ones
+  that a `hand` may part, by keeping the newer on after the older one's block is left. Such a pair
+  may go in either order, anywhere in the script. Finding those pairs is only tested.
 
-- that the compiler's sequences pass that check, and that replays end
-- that a sequence does what its script says: the text of each command, when each cleanup runs and in
-  what order, and whether it stops as `ok` or `failed`
-- that the printed text, run by itself, does what the replay shows
-- that a duty has a flag exactly when paths disagree about it, and that equal paths are shared
+The check sees the sequence and not the script, so it doesn't know where a block ends.
+
+**Proved, with no check.**
+
+- The printed text reads back as the sequence's instructions, in order, and nothing else. Each
+  command comes back unchanged from its quotes. Each label that's jumped to marks the right
+  instruction and no other, and two flags have the same name only if they're the same flag. This is
+  for a sequencer that reads the text as src/reading.stet does, and says nothing about what the
+  comments say.
+- Each step of a replay has its instruction's own command, and fails exactly if that step or that
+  command was chosen to fail.
+
+**Only tested,** mostly on made-up scripts against plain models (src/rules.tests and
+src/flags.tests):
+
+- that the compiler's sequences pass the check, that printing them doesn't panic, and that replays
+  end
+- that a sequence does what its script says: which commands it has, which exit each cleanup runs at,
+  the order of a pair that a `hand` may part, and how it stops when no command has failed
+- that each exit reads just the flags for what its paths disagree about, and that every flag decides
+  something. After a failed cleanup, it's only tested that no other flag is read
+- that no flag is read before it's written, and that equal paths are shared
+- that a replay gives the chosen answers, and that the printed text, run by itself, sends the same
+  commands
 - that a script is refused only for a fault that it has
+- the command line, and the table that a replay prints, by examples
 
-A script of 100,000 lines compiles in about a second. The check takes longer with more names, and
-5,000 different ones in 30,000 lines take about 15 seconds.
+A script of 100,000 lines compiles in about a second. The check takes longer with more names.
+5,000 different ones in 30,000 lines take up to 15 seconds, and 5,000 that are open at once about 5.
 
 src/compiler.stet lists the passes. NOTES.md has the open questions, and says what's refused.

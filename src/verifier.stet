@@ -39,6 +39,7 @@ pub spec fn Verified.may_be_beneath(self, older: DutyId, newer: DutyId, place: P
   0 <= newer < @beneath.size and @beneath[newer].has(place, older)
 }
 
+// No setup instruction is missing from the list.
 pub spec fn lists_setups(code: [Instruction], setups: [Setup]) -> Bool {
   every at, instruction in code {
     if instruction is :set_up(duty, _, _) {
@@ -47,6 +48,7 @@ pub spec fn lists_setups(code: [Instruction], setups: [Setup]) -> Bool {
   }
 }
 
+// Each setup that can run while this duty is owed says so.
 pub spec fn notes_debts(setups: [Setup], duty: DutyId, states: States) -> Bool {
   every setup in setups {
     if states.may_owe(setup.at) { setup.owed.has(duty) }
