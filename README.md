@@ -148,7 +148,7 @@ src/flags.tests):
 - that a sequence does what its script says: which commands it has, which exit each cleanup runs at,
   the order of a pair that a `hand` may part, and how it stops when no command has failed
 - that each exit reads just the flags for what its paths disagree about, and that every flag decides
-  something. After a failed cleanup, it's only tested that no other flag is read
+  something. The path after a failed cleanup may read any flag that its exit leaves in doubt
 - that no flag is read before it's written, and that equal paths are shared
 - that a replay gives the chosen answers, and that the printed text, run by itself, sends the same
   commands
