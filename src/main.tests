@@ -17,6 +17,18 @@ test "a mistake is reported with its file and line" with scenarios {
   })
 }
 
+test "lines that end with a carriage return aren't lost in a comment" with scenarios {
+  with_tool(() => {
+    script = "do \"EXPOSE\"  # The last one.\rdo \"PARK\"\r"
+    expect run_command("replay -", input: script).stdout == """
+      1  EXPOSE  ok  line 1
+      2  PARK    ok  line 2
+      stop ok: 0 setups succeeded, 0 cleanups attempted
+
+      """
+  })
+}
+
 test "a script that can't be read exits with 2" with scenarios {
   with_tool(() => {
     expect run_command("compile x")
