@@ -12,7 +12,8 @@ test "a mistake is reported with its file and line" with scenarios {
     write_file("bad.obs", "do \"SLEW\"\nbreak\n")
     expect run_command("compile bad.obs")
       == CommandResult { exit_code: 1, stderr: "bad.obs:2: there's no loop around this line\n" }
-    expect run_command("compile -", input: concat(["\n# c", [0xfa], "pula\n"]))
+    ending = each("\n", "\r\n", "\r")
+    expect run_command("compile -", input: concat([ending, "# c", [0xfa], "pula", ending]))
       == CommandResult { exit_code: 1, stderr: "-:2: this line isn't UTF-8\n" }
   })
 }

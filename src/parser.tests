@@ -1,3 +1,6 @@
+import random
+import ./samples
+
 fn refusal(text: Str) -> Text {
   _ = parse(text) catch mistake { return "{mistake.line}: {mistake.message}" }
   "accepted"
@@ -49,6 +52,35 @@ test "reads escapes, accents, a byte-order mark and Windows line endings" {
     == [:run(command(`CÚPULA "A\B"`, 2))]
 }
 
+// Puts a comment on some of the lines, and ends them with each of the endings in turn.
+fn dressed(source: Str, edit rng: random.Rng, endings: [Text]) -> Text {
+  var text = ""
+  for index, line in source.lines() {
+    comment = if rng.chance(0.5) { ` # do "CÚPULA" } #` } else { "" }
+    text.add("{line}{comment}{endings[index % endings.size]}")
+  }
+
+  text
+}
+
+test "comments and line endings change no statement and no line number" (seed: u32) {
+  endings = each<List<Text>>(["\n"], ["\r\n"], ["\r"], ["\n", "\r\n", "\r"])
+  source = samples.make_up(seed).source()
+  var rng = random.new(seed)
+  expect parse(dressed(source, edit rng, endings)) == parse(source)
+}
+
+// These are all of the line breaks in Unicode. An editor or a terminal may show any of them as one.
+test "what follows a line break is read or refused, and never lost in a comment" {
+  ending = each("\n", "\r\n", "\r", "\u{b}", "\u{c}", "\u{85}", "\u{2028}", "\u{2029}")
+  text = "\ndo \"EXPOSE\" # The last one.{ending}do \"PARK\""
+  if ending is "\n" | "\r\n" | "\r" {
+    expect parse(text).body == [:run(command("EXPOSE", 2)), :run(command("PARK", 3))]
+  } else {
+    expect refusal(text) == "2: this comment has a line break that isn't LF, CR LF or CR"
+  }
+}
+
 test refusal {
   ""                                     => "accepted"
   "\nretrun"                             => "2: expected do, setup, hand, block, if, while, break, continue, return or fail"
@@ -62,6 +94,7 @@ test refusal {
   `hand lamp script`                     => "1: expected to, and the block that takes lamp"
   `block a {} hand lamp to a`            => "1: no block around this line is named a"
   `block script {}`                      => "1: a block around this one is already named script"
+  "do \"A\"\n\u{c}\ndo \"B\""            => "accepted"
   `block a {} block a {}`                => "accepted"
   `if "Q" do "X"`                        => `1: expected {`
   "block \{\nblock \{\n}\n"              => `1: this { is never closed`
