@@ -36,8 +36,9 @@
   orders. Different names on each path get around that, at the cost of flags.
 - A statement that can never run is refused, and so is a block that has the name of one around it.
 - A name has ASCII letters, digits and underscores, and isn't a keyword. A command is UTF-8, isn't
-  blank, and has no control characters. Line breaks outside quotes don't matter, and `#` starts a
-  comment.
+  blank, and has no control characters. Line breaks outside quotes don't matter.
+- `#` starts a comment, which runs to the end of its line. A line ends with LF, CR LF or CR. Any
+  other line break after a `#`, such as a form feed or U+2028, is refused.
 - Blocks can be nested 1,000 deep.
 - Only one of a script's mistakes is reported at a time.
 - A replay prints its run and then exits with 2 if a `--fail` or `--fail-command` never took effect.

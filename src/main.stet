@@ -4,6 +4,7 @@ import io
 import system
 import ./compiler
 import ./listing
+import ./parser
 import ./rehearsal { Rehearsal }
 import ./replay
 import ./script { Mistake }
@@ -23,7 +24,8 @@ type Failure = bad_script(Text) | bad_request(Text) | output_lost(Text)
 fn read_script(file: cli.FileOrDash) -> Text {
   bytes = io.reader_or_stdin(file.path()).read_all() catch e { fail Failure.bad_request("{e}") }
   bytes.utf8() else {
-    lines = bytes.split('\n').list()
+    text = parser.with_line_feeds(bytes)
+    lines = text.split('\n').list()
     index = lines.find_where(line => line.utf8() is none) else panic("some line isn't UTF-8")
     fail bad_script(file, Mistake { line: index + 1, message: "this line isn't UTF-8" })
   }

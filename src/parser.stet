@@ -12,6 +12,9 @@ const keywords: List<Text> = [
   "setup", "to", "while",
 ]
 
+// Some editors and terminals start a new line at these, and others don't.
+const doubtful_breaks: List<Text> = ["\u{b}", "\u{c}", "\u{85}", "\u{2028}", "\u{2029}"]
+
 data OpenBlock { name: Text?, is_loop: Bool = false }
 
 type Parser {
@@ -22,8 +25,24 @@ type Parser {
   blocks: List<OpenBlock> = [OpenBlock { name: "script" }],
 }
 
+// Ends each line with LF, which is the only ending that the scanner knows.
+pub fn with_line_feeds(text: [u8]) -> List<u8> { text.replace("\r\n", "\n").replace("\r", "\n") }
+
+// A statement after such a break could look like code, and yet be part of the comment.
+fn check_comments(source: Str) {
+  for index, line in source.lines() {
+    if line.cut('#').1 is some(comment) and doubtful_breaks.any(each => comment.contains(each)) {
+      message = "this comment has a line break that isn't LF, CR LF or CR"
+      fail Mistake { line: index + 1, message }
+    }
+  }
+}
+
 pub fn parse(text: Str) -> Script {
-  source = text.trim_prefix("\u{feff}")
+  source =
+    with_line_feeds(text.trim_prefix("\u{feff}")).into_text() else panic("only ASCII was replaced")
+  check_comments(source)
+
   var parser = Parser {
     input: scan.new(source, scan.Comments { line: "#" }),
     lines: scan.LineIndex.new(source),
@@ -167,7 +186,7 @@ fn Parser.command(edit self) -> Command {
     match @input.peek() {
       some('"') => break
       some('\\') => text.add(@escape())
-      none | some('\n' | '\r') => fail @mistake("this command has no closing quote")
+      none | some('\n') => fail @mistake("this command has no closing quote")
       some(_) => fail @mistake("a command can't hold a control character")
     }
   }
