@@ -155,7 +155,14 @@ src/flags.tests):
 - that a script is refused only for a fault that it has
 - the command line, and the table that a replay prints, by examples
 
-A script of 100,000 lines compiles in about a second. The check takes longer with more names.
-5,000 different ones in 30,000 lines take up to 15 seconds, and 5,000 that are open at once about 5.
+## Speed
+
+A script of 100,000 lines compiles in about a second. It takes longer with more names, since the
+check follows each one through the whole sequence. 5,000 different ones take 5 to 15 seconds,
+whether they're open in turn or all at once.
+
+Handing many open duties out of order makes the sequence itself long, as each step then needs its
+own path for failures. Closing 300 early, oldest first and each under an `if`, gives 95,000 lines in
+about a second. Closing 1,000 that way gives a million lines, and takes about a minute.
 
 src/compiler.stet lists the passes. NOTES.md has the open questions, and says what's refused.

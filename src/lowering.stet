@@ -114,10 +114,20 @@ fn Lowering.step(edit self, step: Step, debts: Debts) -> NodeId {
 // Cleans up what falls due on leaving the block at `level`, newest first. Like every path here,
 // it's built from its end.
 fn Lowering.exit_path(edit self, debts: Debts, level: Level, after: NodeId) -> NodeId {
-  var entry = after
+  if not debts.any(debt => debt.may_fall_due(level)) { return after }
+
+  // If a cleanup fails, the newer debts that outlive the block are still owed, and so is every
+  // older one. Each cleanup extends the last one's path for those, since building it anew is slow.
+  survivors = after_leaving(debts, level)
+  var entry = after, survivors_seen = 0
+  var older_path = @failure_path([]), older_count = 0
   for i, debt in debts {
+    if debt.may_outlive(level) { survivors_seen += 1 }
     if not debt.may_fall_due(level) { continue }
-    on_failure = @failure_path(debts[..i] + after_leaving(debts[i + 1..], level))
+
+    older_path = @attempt_all(debts[older_count..i], older_path)
+    older_count = i
+    on_failure = @attempt_all(survivors[survivors_seen..], older_path)
     entry = @cleanup(debt.value, level, entry, on_failure)
   }
 
@@ -126,7 +136,12 @@ fn Lowering.exit_path(edit self, debts: Debts, level: Level, after: NodeId) -> N
 
 // Attempts every cleanup that's owed, whether or not the others fail, and stops as failed.
 fn Lowering.failure_path(edit self, debts: [Frozen<Debt>]) -> NodeId {
-  var entry = @graph.add(:stop(:failed), none)
+  failed = @graph.add(:stop(:failed), none)
+  @attempt_all(debts, failed)
+}
+
+fn Lowering.attempt_all(edit self, debts: [Frozen<Debt>], after: NodeId) -> NodeId {
+  var entry = after
   for debt in debts { entry = @cleanup(debt.value, 0, entry, on_failure: entry) }
   entry
 }

@@ -1,4 +1,5 @@
 // Works out, for each step, which cleanups may be owed there and which blocks may hold them.
+import bitset { BitSet }
 import ./flow { Flow, Step, StepId }
 import ./script { Duty, DutyId, Level, Mistake }
 import ./sequence { Overtaking }
@@ -8,7 +9,7 @@ pub data Debt {
   duty: DutyId,
   is_certain: Bool,      // It's owed on every path.
   holders: List<Level>,  // The blocks that hold it on some path, outermost first.
-  older: Set<DutyId>,    // The other debts that were set up before it, on some path.
+  older: BitSet,         // The other debts that were set up before it, on some path.
   line: Int,             // The first line that may have set it up.
 }
 
@@ -88,7 +89,7 @@ fn debts_after(step: Step, debts: Debts, duties: [Duty]) -> Debts {
         fail Mistake { line: command.line, message }
       }
 
-      older = Set.of(debts.map(debt => debt.duty))
+      older = BitSet.of(debts.map(debt => Size(debt.duty)))
       debt = Debt { duty, is_certain: true, holders: [holder], older, line: command.line }
       debts + [Frozen.of(debt)]
     }
@@ -103,16 +104,18 @@ fn debts_after(step: Step, debts: Debts, duties: [Duty]) -> Debts {
 
 // Returns what's still owed once the block at this level has been left.
 pub fn after_leaving(debts: [Frozen<Debt>], level: Level) -> Debts {
-  var remaining = Debts(), settled = Set<DutyId>()
+  var remaining = Debts(), settled = BitSet.new()
   for debt in debts {
     if not debt.may_outlive(level) {
       settled.add(debt.duty)
-    } else if debt.may_fall_due(level) or settled.any(duty => debt.older.has(duty)) {
+    } else if debt.may_fall_due(level) or debt.older.has_any(settled) {
+      var older = debt.older
+      older.remove_all(settled)
       remaining.push(Frozen.of(Debt {
         ..debt.value,
         is_certain: debt.is_certain and not debt.may_fall_due(level),
         holders: debt.holders.filter(holder => holder < level),
-        older: debt.older.difference(settled),
+        older,
       }))
     } else {
       remaining.push(debt)
@@ -140,7 +143,7 @@ fn merge(left: Debts, right: Debts, duties: [Duty]) -> Debts {
 // Finds an order that agrees with every path. Debts that are never owed together go by their lines.
 fn oldest_first(debts: Debts, duties: [Duty]) -> Debts {
   var waiting = debts.sorted_by(debt => (debt.line, debt.duty))
-  var ordered = Debts(), placed = Set<DutyId>()
+  var ordered = Debts(), placed = BitSet.new()
   while not waiting.is_empty() {
     next =
       waiting.find_where(debt => placed.has_all(debt.older)) else fail no_order(waiting, duties)
@@ -161,11 +164,13 @@ fn no_order(waiting: Debts, duties: [Duty]) -> Mistake {
 fn on_both_paths(a: Debt, b: Debt) -> Frozen<Debt> {
   var holders = (a.holders + b.holders).sorted()
   holders.dedup()
+  var older = a.older
+  older.add_all(b.older)
   Frozen.of(Debt {
     duty: a.duty,
     is_certain: a.is_certain and b.is_certain,
     holders,
-    older: a.older.union(b.older),
+    older,
     line: min(a.line, b.line),
   })
 }
