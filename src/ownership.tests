@@ -87,3 +87,9 @@ test "two duties that haven't been owed together don't have an order yet" {
   expect owed_here(repeatedly("block c \{ {either("{a} hand a to c", "\n{keep_b}")} }"))
     == "2: b may still be waiting for its cleanup, from line 2"
 }
+
+test "a refusal for order doesn't blame a duty that every path set up last" {
+  rest = `setup c "C" cleanup "c" hand c to script setup d "D" cleanup "d" hand d to script`
+  expect owed_here(either("{keep_a} {keep_b} {rest}", "{keep_b} {keep_a} {rest}"))
+    == "1: paths that meet have set these up in different orders: a, b"
+}
