@@ -1,3 +1,4 @@
+import random
 import ./flow as flows
 import ./parser
 
@@ -92,4 +93,53 @@ test "a refusal for order doesn't blame a duty that every path set up last" {
   rest = `setup c "C" cleanup "c" hand c to script setup d "D" cleanup "d" hand d to script`
   expect owed_here(either("{keep_a} {keep_b} {rest}", "{keep_b} {keep_a} {rest}"))
     == "1: paths that meet have set these up in different orders: a, b"
+}
+
+// Whether these names have one order that agrees with the order of setups on each of the paths.
+fn have_one_order(names: [Text], paths: [List<Text>]) -> Bool {
+  names.is_empty() or names.any(first => {
+    paths.all(path => not path.has(first) or path.first_where(name => names.has(name)) == first)
+      and have_one_order(names.filter(name => name != first), paths)
+  })
+}
+
+fn are_all_to_blame(names: [Text], paths: [List<Text>]) -> Bool {
+  not have_one_order(names, paths)
+    and names.all(spared => have_one_order(names.filter(name => name != spared), paths))
+}
+
+// Each path is a branch of one `if`, on a line of its own.
+fn meeting_of(paths: [List<Text>]) -> Text {
+  paths
+    .map(path => {
+      when(path.map(name => "setup {name} \"ON\" cleanup \"OFF\" hand {name} to script").join(" "))
+    })
+    .join(" else\n")
+}
+
+test "paths are refused just if no order fits them all, and only those to blame are named" (
+  seed: u32,
+) {
+  var rng = random.new(seed), names: List<Text> = ["a", "b", "c", "d", "e"]
+  paths = List.filled_by(rng.between(2, 5), _ => {
+    rng.shuffle(edit names)
+    copy names[..rng.between(2, 5)]
+  })
+
+  verdict = owed_here(meeting_of(paths))
+  if have_one_order(names, paths) {
+    expect verdict == "accepted"
+    return
+  }
+
+  // Paths meet one at a time, so the first few may be refused before the rest are looked at.
+  listed = verdict.cut_text("different orders: ").1 else panic("it wasn't refused for its order")
+  blamed: List<Text> = listed.split_text(", ").map(name => "{name}")
+  counts = List.filled_by(paths.size, index => index + 1)
+  expect counts.any(count => are_all_to_blame(blamed, paths[..count]))
+}
+
+test "three paths are refused if each has two duties, and their orders go around in a ring" {
+  expect owed_here(meeting_of([["a", "b"], ["b", "c"], ["c", "a"]]))
+    == "1: paths that meet have set these up in different orders: a, b, c"
 }
