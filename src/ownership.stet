@@ -89,7 +89,7 @@ fn debts_after(step: Step, debts: Debts, duties: [Duty]) -> Debts {
         fail Mistake { line: command.line, message }
       }
 
-      older = BitSet.of(debts.map(debt => Size(debt.duty)))
+      older = duties_of(debts)
       debt = Debt { duty, is_certain: true, holders: [holder], older, line: command.line }
       debts + [Frozen.of(debt)]
     }
@@ -137,28 +137,37 @@ fn merge(left: Debts, right: Debts, duties: [Duty]) -> Debts {
     })
   }
 
-  oldest_first(merged + unmatched.values().map(on_one_path), duties)
-}
-
-// Finds an order that agrees with every path. Debts that are never owed together go by their lines.
-fn oldest_first(debts: Debts, duties: [Duty]) -> Debts {
-  var waiting = debts.sorted_by(debt => (debt.line, debt.duty))
-  var ordered = Debts(), placed = BitSet.new()
-  while not waiting.is_empty() {
-    next =
-      waiting.find_where(debt => placed.has_all(debt.older)) else fail no_order(waiting, duties)
-    placed.add(waiting[next].duty)
-    ordered.push(waiting.remove(next))
-  }
-
+  (ordered, stuck) = oldest_first(merged + unmatched.values().map(on_one_path))
+  if not stuck.is_empty() { fail no_order(stuck, duties) }
   ordered
 }
 
-fn no_order(waiting: Debts, duties: [Duty]) -> Mistake {
-  tangled = waiting.filter(debt => waiting.any(other => other.older.has(debt.duty)))
-  names = tangled.map(debt => duties[debt.duty].name).join(", ")
+// Finds an order that agrees with every path. Debts that are never owed together go by their lines.
+// Returns that order as far as it goes, and the debts that it has no place for.
+fn oldest_first(debts: Debts) -> (Debts, Debts) {
+  var waiting = debts.sorted_by(debt => (debt.line, debt.duty))
+  var ordered = Debts(), unplaced = duties_of(debts)
+  while waiting.find_where(debt => not debt.older.has_any(unplaced)) is some(next) {
+    unplaced.remove(waiting[next].duty)
+    ordered.push(waiting.remove(next))
+  }
+
+  (ordered, waiting)
+}
+
+fn duties_of(debts: Debts) -> BitSet { BitSet.of(debts.map(debt => Size(debt.duty))) }
+
+// A debt isn't to blame if the others still have no order without it.
+fn no_order(stuck: Debts, duties: [Duty]) -> Mistake {
+  var blamed = stuck
+  for _, spared in reverse stuck {
+    (_, still_stuck) = oldest_first(blamed.filter(debt => debt.duty != spared.duty))
+    if not still_stuck.is_empty() { blamed = still_stuck }
+  }
+
+  names = blamed.map(debt => duties[debt.duty].name).join(", ")
   message = "paths that meet have set these up in different orders: {names}"
-  Mistake { line: tangled[0].line, message }
+  Mistake { line: blamed[0].line, message }
 }
 
 fn on_both_paths(a: Debt, b: Debt) -> Frozen<Debt> {
