@@ -128,7 +128,8 @@ fail, whatever the answers are, and whatever flags an earlier script left set.
   that a `hand` may part, by keeping the newer on after the older one's block is left. Such a pair
   may go in either order, anywhere in the script. Finding those pairs is only tested.
 
-The check sees the sequence and not the script, so it doesn't know where a block ends.
+The check sees the sequence and not the script. So it doesn't know where a block ends, or whether
+every line of the script made it into the sequence.
 
 **Proved, with no check.**
 
@@ -152,7 +153,8 @@ src/flags.tests):
 - that no flag is read before it's written, and that equal paths are shared
 - that a replay gives the chosen answers, and that the printed text, run by itself, sends the same
   commands
-- that a script is refused only for a fault that it has
+- that a script is refused only for a reason that NOTES.md lists. The rule on the order of setups
+  also refuses a few scripts that would be safe
 - the command line, and the table that a replay prints, by examples
 
 ## Speed

@@ -89,6 +89,12 @@ test "two duties that haven't been owed together don't have an order yet" {
     == "2: b may still be waiting for its cleanup, from line 2"
 }
 
+test "an order still counts when no path owes both of its duties any more" {
+  a_or_b = "block \{ {a} {either(keep_b, "hand a to script")} }"
+  expect owed_here(either(a_or_b, "{keep_b} {keep_a}"))
+    == "1: paths that meet have set these up in different orders: a, b"
+}
+
 test "a refusal for order doesn't blame a duty that every path set up last" {
   rest = `setup c "C" cleanup "c" hand c to script setup d "D" cleanup "d" hand d to script`
   expect owed_here(either("{keep_a} {keep_b} {rest}", "{keep_b} {keep_a} {rest}"))
