@@ -1,37 +1,43 @@
 # Notes
 
 ## Open questions about the spec
-- **May a flag record the order of setups?** The spec only allows one for whether a cleanup is owed.
-  So where paths meet, their setups have to fit one order, or the script is refused. That rules out
-  restarting a lamp under an `if` while a newer shutter is open, unless the new setup has another
-  name. A flag for the order would let all such scripts compile.
-- **What does the sequencer really read?** The spec gives no syntax, for scripts or for sequences,
-  so both are made up here. The sequence assumes that a command reports failure, that a question is
-  a command that also answers yes or no, and that a script can stop as `ok` or as `failed`.
-- **Does a script go on after a cleanup fails?** Here it doesn't, since a lamp may still be on. The
-  remaining cleanups are attempted, and the script stops as failed.
-- **Which blocks can be handed a duty?** Here, any block around the `hand` line, whether that's
-  further out or further in than the block that holds the duty now.
-- **What counts as paths that disagree?** Copying the rest of the script for each path would do away
-  with every flag. Here only cleanups are ever copied, so paths disagree if they reach the same exit
-  of the script as it's written, and only some of them owe the cleanup there. A cleanup that
-  fails is part of its exit. So the path after it may read a flag that the exit's paths disagree
-  about, even if those on which that cleanup runs all agree. And two exits count apart even with no
-  command between them, so a `hand` that only moves a cleanup from one to the other still gets
-  flags.
+None.
 
 ## Rules that must always hold
-1. Whatever I set up successfully gets exactly one cleanup attempt, however the script ends.
+1. Whatever I set up successfully gets exactly one cleanup attempt, however the script ends, and
+   however often I recover or retry.
 2. A setup that failed, or never ran, gets no cleanup.
-3. A cleanup that fails never skips the remaining ones, and the script then stops as failed.
+3. A cleanup that fails never skips the remaining ones, and no `try` catches it, since a lamp may
+   still be on. Only the remaining cleanups are sent, and the script stops as failed.
 4. A cleanup runs when the block that holds it is left, no sooner and no later, and those that fall
    due together run in the reverse order of their setups.
-5. My sequence has a flag only where paths disagree about whether a cleanup is owed.
-6. Exits that have the same cleanups left to do, and go on to the same place, share one path.
+5. My sequence has a flag only where paths disagree about whether a cleanup is owed. It never has
+   one to remember a failure, where to go next, or the order of setups.
+6. Exits that have the same cleanups left to do, and go on to the same place, share one path. A
+   failure is an exit too, caught or not.
 7. A replay shows what the printed sequence would do.
+8. A recover block starts only after all that its try block held has been cleaned up successfully,
+   and catching a failure cleans up nothing that's held outside that block.
 
 ## Other rules
-- Every loop asks a question, since the sequencer can't count.
+- Scripts and sequences have the syntax in README.md. A command reports failure, a question is a
+  command that also answers yes or no, and a script stops as `ok` or as `failed`.
+- Any block around a `hand` line can be handed the duty, whether that's further out or further in
+  than the block that holds it now.
+- Only cleanups are ever copied. So paths disagree if they reach the same exit of the script as it's
+  written, and only some of them owe the cleanup there. A cleanup that fails is part of its exit. So
+  the path after it may read a flag that the exit's paths disagree about, even if those on which
+  that cleanup runs all agree. And two exits count apart even with no command between them, so a
+  `hand` that only moves a cleanup from one to the other still gets flags.
+- Each command and `fail` in a try block is an exit of its own, and their paths meet at the recover
+  block. The path of a `retry` meets the way into its try block.
+- A recover block has no name. It's outside its try block, so a `hand` there can't name that.
+- A `retry` in a try block that's inside a recover block starts the outer try again, but if its
+  question fails, the inner one catches that.
+- A `retry` outside any recover block is refused. So is a recover block that no failure can reach,
+  at the line of the word `recover`. A cleanup's failure doesn't reach one, and nor does a failure
+  that a try further in catches.
+- Every loop and every `retry` asks a question, since the sequencer can't count.
 - A question that's asked twice may get different answers, so every branch counts as a path.
 - Setups with the same name and the same cleanup command are one duty. So if both branches of an
   `if` hand such a duty outward, the paths agree, and there's no flag.
@@ -40,7 +46,8 @@
 - A setup is refused if its name may still be owed, as when a loop hands it outward and goes around.
 - Paths that meet are refused if no one order of setups fits what they may still owe, as with a, b
   on one and b, a on another, or with a, b and b, c and c, a on three. The message names only duties
-  that the conflict needs. Different names on each path get around it, at the cost of flags.
+  that the conflict needs. That rules out restarting a lamp under an `if` while a newer shutter is
+  open. Different names on each path get around it, at the cost of flags.
 - Once a path has owed two duties together, their order counts for as long as each may be owed on
   some path. So a script can be refused although no path still owes the two in that order.
 - A statement that can never run is refused, and so is a block that has the name of one around it.
