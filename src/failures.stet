@@ -1,4 +1,5 @@
-// Checks that once any command has failed, a sequence can only clean up and stop as failed.
+// Checks that after a failure that no `try` catches, a sequence can only clean up and stop as
+// failed.
 import ./sequence { Instruction, Target }
 
 // Every path from here sends nothing but cleanups, and reaches `stop failed` without looping.
@@ -15,14 +16,16 @@ pub spec fn winds_down(code: [Instruction], at: Int) -> Bool {
   }
 }
 
-pub spec fn every_failure_winds_down(code: [Instruction]) -> Bool {
+pub spec fn every_fatal_failure_winds_down(code: [Instruction]) -> Bool {
   every instruction in code {
-    if instruction.on_failure() is some(to) { winds_down(code, to) }
+    if instruction.on_failure() is some(to) and instruction.caught_by() is none {
+      winds_down(code, to)
+    }
   }
 }
 
 pub fn check(code: [Instruction]) -> Bool {
-  claim result == every_failure_winds_down(code)
+  claim result == every_fatal_failure_winds_down(code)
 
   var is_winding = List.filled(code.size, false)
   for at in reverse 0..code.size {
@@ -38,7 +41,11 @@ pub fn check(code: [Instruction]) -> Bool {
     }
   }
 
-  code.all(instruction => instruction.on_failure() is not some(to) or is_marked(is_winding, to))
+  code.all(instruction => {
+    instruction.on_failure() is not some(to)
+      or instruction.caught_by() is not none
+      or is_marked(is_winding, to)
+  })
 }
 
 fn is_marked(marks: [Bool], at: Target) -> Bool { 0 <= at < marks.size and marks[at] }

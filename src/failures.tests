@@ -37,3 +37,15 @@ test "a failure that never reaches a stop is caught" {
   expect not passes_with([:clean_up(0, 2), :stop(:failed)])
   expect not passes_with([:write(:owed(0), false)]) and not passes_with([])
 }
+
+const tried = Command { ..work, caught_by: 1 }
+
+test "a caught failure may go on to more work, and stop as ok" {
+  command = each<Instruction>(:run(tried, 2), :set_up(0, tried, 2), :ask(tried, 1, 2))
+  expect check([command, :stop(:ok), :run(work, 4), :stop(:ok), :stop(:failed)])
+}
+
+test "after a caught failure, a cleanup or a command that fails outside the try is still fatal" {
+  command = each<Instruction>(:clean_up(0, 1), :run(work, 1))
+  expect not check([:run(tried, 2), :stop(:ok), command, :stop(:ok)])
+}

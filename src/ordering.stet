@@ -6,6 +6,7 @@ import ./sequence { Instruction, Overtaking, Target, Way }
 // A setup instruction, with the duties that may be owed when it runs.
 pub data Setup { at: Size, duty: DutyId, owed: List<DutyId> }
 
+// A failure that was caught doesn't count for `has_failed`.
 pub data Place { at: Target, has_failed: Bool }
 
 // The older duties that may be owed beneath one duty, at each place. Most places share a set.
@@ -82,7 +83,7 @@ pub spec fn is_carried(
     or beneath.has(next, older)
 }
 
-// A failure leaves every block at once, so nothing overtakes after one.
+// A fatal failure leaves every block at once, so nothing overtakes after one.
 pub fn may_overtake(allowed: Set<Overtaking>, older: DutyId, newer: DutyId, place: Place) -> Bool {
   not place.has_failed and allowed.has(Overtaking { older, newer })
 }
@@ -214,7 +215,10 @@ fn Search.add_set(edit self, take set: Set<DutyId>) -> SetId {
 // Returns none if the instruction can't go that way.
 pub fn next_place(instruction: Instruction, place: Place, way: Way) -> Place? {
   match (instruction, way) {
-    (_, :failing) => Place { at: try instruction.on_failure(), has_failed: true }
+    (_, :failing) => Place {
+      at: try instruction.on_failure(),
+      has_failed: place.has_failed or instruction.caught_by() is none,
+    }
     (:ask(_, at, _) | :jump(at) | :jump_unless(_, at), :branching) => Place { ..place, at }
     (_, :branching) | (:jump(_) | :stop(_), :straight_on) => none
     (_, :straight_on) => Place { ..place, at: place.at + 1 }

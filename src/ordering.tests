@@ -72,3 +72,9 @@ test "an order that's wrong on just one of two paths is caught" {
   expect passes(meeting(shutter))
   expect not passes(meeting(lamp))
 }
+
+test "after a caught failure, an older setup may only go first if it's listed" {
+  var instructions = closing(lamp, shutter)
+  instructions[2] = :run(Command { ..on, caught_by: 1 }, 10)
+  expect passes(instructions, [early_shutter]) and not passes(instructions)
+}

@@ -49,11 +49,13 @@ pub spec fn takes_turns(events: [Event], duty: DutyId) -> Bool {
   every count in 0..=events.size { 0 <= unpaid(events[..count], duty) <= 1 }
 }
 
-pub spec fn has_failure(events: [Event]) -> Bool { events.any(event => event.reply == :failed) }
+pub spec fn has_fatal_failure(events: [Event]) -> Bool {
+  events.any(event => event.reply == :failed and event.instruction.caught_by() is none)
+}
 
-pub spec fn only_cleans_up_after_failure(events: [Event]) -> Bool {
+pub spec fn only_cleans_up_after_fatal_failure(events: [Event]) -> Bool {
   every at, event in events {
-    if has_failure(events[..at]) { event.instruction is :clean_up(_, _) }
+    if has_fatal_failure(events[..at]) { event.instruction is :clean_up(_, _) }
   }
 }
 
@@ -68,14 +70,14 @@ pub spec fn is_beneath(events: [Event], older: DutyId, newer: DutyId) -> Bool {
   }
 }
 
-// `older` is never cleaned up while it's beneath `newer`, unless it may overtake that and nothing
-// has failed yet.
+// `older` is never cleaned up while it's beneath `newer`, unless it may overtake that and there
+// has been no fatal failure yet.
 pub spec fn keeps_order(events: [Event], older: DutyId, newer: DutyId, may_overtake: Bool) -> Bool {
   every at, event in events {
     if event.instruction is :clean_up(duty, _)
         and duty == older
         and is_beneath(events[..at], older, newer) {
-      may_overtake and not has_failure(events[..at])
+      may_overtake and not has_fatal_failure(events[..at])
     }
   }
 }
@@ -97,7 +99,7 @@ pub spec fn has_own_command(event: Event, duties: [Duty]) -> Bool {
   }
 }
 
-// This ends because each pass of a loop needs a yes, and a plan has only so many.
+// This ends because each pass of a loop and each retry needs a yes, and a plan has only so many.
 pub fn replay(verified: Verified, plan: Plan) -> Run {
   claim follows_plan(result.events, verified.sequence.duties, plan)
 
@@ -106,9 +108,9 @@ pub fn replay(verified: Verified, plan: Plan) -> Run {
     takes_turns(result.events, duty) and unpaid(result.events, duty) == 0
   }
 
-  // Once any command has failed, even a cleanup, only cleanups are sent, and the run has failed.
-  claim only_cleans_up_after_failure(result.events)
-  claim if has_failure(result.events) { result.outcome == :failed }
+  // After a failure that no `try` catches, only cleanups are sent, and the run has failed.
+  claim only_cleans_up_after_fatal_failure(result.events)
+  claim if has_fatal_failure(result.events) { result.outcome == :failed }
 
   // The newest setup is cleaned up first. The exception is for duties that a `hand` may part.
   claim every older in 0..verified.sequence.duties.size {

@@ -15,7 +15,11 @@ pub fn is_name_byte(c: u8) -> Bool { c is 'a'..='z' | 'A'..='Z' | '0'..='9' | '_
 // A promise to clean up. Setups that give the same name and the same cleanup make the same promise.
 pub data Duty { name: Name, cleanup: CommandText }
 
-pub data Command { text: CommandText, line: Int }
+pub data Command {
+  text: CommandText,
+  line: Int,
+  caught_by: Int? = none,  // The line of the `try` that catches its failure.
+}
 
 pub data Script { duties: List<Duty>, body: List<Statement> }
 

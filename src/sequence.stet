@@ -46,6 +46,14 @@ pub fn Instruction.on_failure(self) -> Target? {
   }
 }
 
+// Returns the line of the `try` that catches its failure. Any other failure is fatal.
+pub fn Instruction.caught_by(self) -> Int? {
+  match self {
+    :run(command, _) | :set_up(_, command, _) | :ask(command, _, _) => command.caught_by
+    :clean_up(_, _) | :write(_, _) | :jump(_) | :jump_unless(_, _) | :stop(_) => none
+  }
+}
+
 // Returns the flag that it reads or writes.
 pub fn Instruction.flag(self) -> Flag? {
   if self is :write(flag, _) | :jump_unless(flag, _) { flag } else { none }

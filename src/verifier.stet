@@ -1,8 +1,8 @@
 // Checks a finished sequence. For each duty it follows every path, with each command succeeding and
 // failing, and finds whether a cleanup can be missed, repeated or attempted without a setup. It
 // also runs the checks of failures and of order. All that it takes on trust is which duties may
-// overtake.
-import ./failures { every_failure_winds_down }
+// overtake, and which commands are in a try block.
+import ./failures { every_fatal_failure_winds_down }
 import ./ordering { Beneath, Place, Setup, is_ordered }
 import ./script { DutyId }
 import ./sequence { Instruction, Overtaking, Sequence, Target, Way }
@@ -21,7 +21,7 @@ pub type Verified {
   setups: ProofOnly<List<Setup>>,
   beneath: ProofOnly<List<Beneath>>,
 }
-  claim every_failure_winds_down(@sequence.instructions)
+  claim every_fatal_failure_winds_down(@sequence.instructions)
   claim @reached.size == @sequence.duties.size
   claim every duty, states in @reached { is_safe(@sequence.instructions, duty, states) }
   claim lists_setups(@sequence.instructions, @setups)

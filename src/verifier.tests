@@ -58,3 +58,10 @@ test "a failure that's ignored is caught, even if every cleanup is attempted" {
   expect not passes_with(5, :clean_up(0, 6))
   expect not passes_with(7, :stop(:ok))
 }
+
+test "a caught failure still can't skip a cleanup, or cause one for a setup that failed" {
+  tried = Command { ..on, caught_by: 1 }
+  expect passes_with(2, :set_up(0, tried, 4))
+  expect not passes_with(2, :set_up(0, tried, 5))
+  expect not passes_with(4, :run(tried, 6))
+}

@@ -60,8 +60,8 @@ proof fn stays_counted(verified: Verified, from: Progress, to: Progress, duty: D
 spec fn heeds_failure(verified: Verified, now: Progress) -> Bool {
   opaque
 
-  only_cleans_up_after_failure(now.events)
-    and (not has_failure(now.events) or winds_down(verified.sequence.instructions, now.at))
+  only_cleans_up_after_fatal_failure(now.events)
+    and (not has_fatal_failure(now.events) or winds_down(verified.sequence.instructions, now.at))
 }
 
 proof fn still_heeds_failure(verified: Verified, from: Progress, to: Progress) {
@@ -79,7 +79,7 @@ spec fn is_in_order(verified: Verified, now: Progress, older: DutyId, newer: Dut
         and 0 <= now.at < verified.sequence.instructions.size
         and verified.may_be_beneath(older, newer, Place {
           at: now.at,
-          has_failed: has_failure(now.events),
+          has_failed: has_fatal_failure(now.events),
         }))
 }
 
@@ -99,8 +99,8 @@ proof fn stays_in_order(
   stays_counted(verified, from, to, newer)
 
   instruction = verified.sequence.instructions[from.at]
-  place = Place { at: from.at, has_failed: has_failure(from.events) }
-  next = Place { at: to.at, has_failed: has_failure(to.events) }
+  place = Place { at: from.at, has_failed: has_fatal_failure(from.events) }
+  next = Place { at: to.at, has_failed: has_fatal_failure(to.events) }
   way = way_taken(instruction, from, to)
   takes_way(verified.sequence.instructions, from, to)
   prove ordering.next_place(instruction, place, way) == next
@@ -117,7 +117,7 @@ proof fn stays_in_order(
     }
   } else if is_beneath(to.events, older, newer) {
     prove instruction is :set_up(duty, _, _) and duty == newer and unpaid(from.events, older) == 1
-    prove not has_failure(to.events)
+    prove not has_fatal_failure(to.events)
     prove verified.may_be_beneath(older, newer, next)
   }
 
@@ -137,8 +137,9 @@ spec fn way_taken(instruction: Instruction, from: Progress, to: Progress) -> Way
 
 proof fn takes_way(code: [Instruction], from: Progress, to: Progress) {
   require is_step(code, from, to)
-  claim has_failure(to.events)
-    == (has_failure(from.events) or way_taken(code[from.at], from, to) == :failing)
+  claim has_fatal_failure(to.events)
+    == (has_fatal_failure(from.events)
+      or way_taken(code[from.at], from, to) == :failing and code[from.at].caught_by() is none)
 }
 
 spec fn is_on_track(verified: Verified, now: Progress) -> Bool {
