@@ -82,3 +82,15 @@ test "an older duty is only allowed to go first where a hand calls for it" {
 test "the way into a loop shares a path with the way around it" {
   expect compiled("block \{ {a} }\nwhile \"MORE\" \{ {a} }").count("send A-") == 1
 }
+
+test "a try block's failures share one ladder, which leads into the recover block with no flag" {
+  expect compiled("try \{ {a} {b} do \"X\" do \"Y\" }\nrecover \{ do \"LOG\" }")
+    == "send A+ on-fail line_2; send B+ on-fail cleanup_a; send X on-fail cleanup_b; "
+      + "send Y on-fail cleanup_b; send B- on-fail cleanup_a.2; send A- on-fail failed; jump done; "
+      + "cleanup_b: send B- on-fail cleanup_a.2; cleanup_a: send A- on-fail failed; "
+      + "line_2: send LOG on-fail failed; done: stop ok; cleanup_a.2: send A-; failed: stop failed"
+}
+
+test "a try block that ends shares its path with a failure that has nothing to recover" {
+  expect compiled("try \{ {a} do \"X\" } recover \{}").count("send A-") == 1
+}

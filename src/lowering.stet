@@ -60,7 +60,7 @@ fn guards(debt: Debt, level: Level) -> List<Flag> {
   flags
 }
 
-// Failures need no flags of their own, since a doubt lasts until it reaches some `leave`.
+// Fatal failures need no flags of their own, since a doubt lasts until it reaches some `leave`.
 fn needed_flags(flow: Flow, owed: [Debts?]) -> List<List<Flag>> {
   var flags = List.filled(flow.duties.size, List<Flag>())
   for id, step in flow.steps {
@@ -81,12 +81,12 @@ fn Lowering.entry(self, step: StepId) -> NodeId {
 
 fn Lowering.step(edit self, step: Step, debts: Debts) -> NodeId {
   match step {
-    :run(command, next) => {
-      on_failure = @failure_path(debts)
+    :run(command, next, caught) => {
+      on_failure = @after_failure(debts, caught)
       @graph.add(:run(command, on_failure), @entry(next))
     }
-    :set_up(duty, holder, command, next) => {
-      on_failure = @failure_path(debts)
+    :set_up(duty, holder, command, next, caught) => {
+      on_failure = @after_failure(debts, caught)
       noted = @note_holder(duty, [], holder, @entry(next))
       on_success = @note_owed(duty, true, noted)
       @graph.add(:set_up(duty, command, on_failure), on_success)
@@ -101,14 +101,18 @@ fn Lowering.step(edit self, step: Step, debts: Debts) -> NodeId {
 
       entry
     }
-    :ask(question, yes, no) => {
-      on_failure = @failure_path(debts)
+    :ask(question, yes, no, caught) => {
+      on_failure = @after_failure(debts, caught)
       @graph.add(:ask(question, @entry(no), on_failure), @entry(yes))
     }
     :leave(level, next) => @exit_path(debts, level, @entry(next))
     :go_around(_) => @graph.add_jump()
     :stop(outcome) => @graph.add(:stop(outcome), none)
   }
+}
+
+fn Lowering.after_failure(edit self, debts: Debts, caught: StepId?) -> NodeId {
+  if caught is some(exit) { @entry(exit) } else { @failure_path(debts) }
 }
 
 // Cleans up what falls due on leaving the block at `level`, newest first. Like every path here,

@@ -36,7 +36,9 @@ pub fn analyze(flow: Flow) -> List<Debts?> {
       before = owed[id] else panic("a step is only stale once a path has reached it")
       after = debts_after(step, before, flow.duties)
       for next in successors(step) {
-        merged = if owed[next] is some(known) { merge(known, after, flow.duties) } else { after }
+        // A setup that fails adds no debt.
+        debts = if step is :set_up(_, _, _, _, caught) and caught == next { before } else { after }
+        merged = if owed[next] is some(known) { merge(known, debts, flow.duties) } else { debts }
         if owed[next] != merged {
           owed[next] = merged
           is_stale[next] = true
@@ -72,8 +74,11 @@ pub fn overtakings(flow: Flow, owed: [Debts?]) -> Set<Overtaking> {
 
 fn successors(step: Step) -> List<StepId> {
   match step {
-    :run(_, next) | :set_up(_, _, _, next) | :hand(_, _, _, next) | :leave(_, next) => [next]
-    :ask(_, yes, no) => [yes, no]
+    :run(_, next, some(caught)) | :set_up(_, _, _, next, some(caught)) => [next, caught]
+    :run(_, next, none) | :set_up(_, _, _, next, none) => [next]
+    :hand(_, _, _, next) | :leave(_, next) => [next]
+    :ask(_, yes, no, some(caught)) => [yes, no, caught]
+    :ask(_, yes, no, none) => [yes, no]
     :go_around(question) => [question]
     :stop(_) => []
   }
@@ -81,7 +86,7 @@ fn successors(step: Step) -> List<StepId> {
 
 fn debts_after(step: Step, debts: Debts, duties: [Duty]) -> Debts {
   match step {
-    :set_up(duty, holder, command, _) => {
+    :set_up(duty, holder, command, _, _) => {
       // Flags can't count, so a name can only stand for one setup at a time.
       name = duties[duty].name
       if debts.first_where(debt => duties[debt.duty].name == name) is some(earlier) {
@@ -98,7 +103,7 @@ fn debts_after(step: Step, debts: Debts, duties: [Duty]) -> Debts {
       Frozen.of(Debt { ..debt.value, holders: [to] })
     })
     :leave(level, _) => after_leaving(debts, level)
-    :run(_, _) | :ask(_, _, _) | :go_around(_) | :stop(_) => debts
+    :run(_, _, _) | :ask(_, _, _, _) | :go_around(_) | :stop(_) => debts
   }
 }
 

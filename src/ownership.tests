@@ -6,7 +6,7 @@ import ./parser
 fn owed_here(text: Str) -> Text {
   flow = flows.build(parser.parse(text))
   owed = analyze(flow) catch mistake { return "{mistake.line}: {mistake.message}" }
-  id = flow.steps.find_where(step => step is :run(command, _) and command.text == "HERE")
+  id = flow.steps.find_where(step => step is :run(command, _, _) and command.text == "HERE")
     else return "accepted"
   debts = owed[id] else return "unreachable"
 
@@ -148,4 +148,20 @@ test "paths are refused just if no order fits them all, and only those to blame 
 test "three paths are refused if each has two duties, and their orders go around in a ring" {
   expect owed_here(meeting_of([["a", "b"], ["b", "c"], ["c", "a"]]))
     == "1: paths that meet have set these up in different orders: a, b, c"
+}
+
+test "the paths of a try block's failures meet at its recover block" {
+  expect owed_here("{a} try \{ {b} fail } recover \{ {here} }") == "a[0]"
+  expect owed_here("try \{ {keep_a} } recover \{ {here} }") == ""
+  expect owed_here("try \{ {keep_a} fail } recover \{ {here} }") == "a?[0]"
+  expect owed_here("{a} {b} try arc \{ hand a to arc fail } recover \{ {here} }") == "b[0]"
+}
+
+test "the refusals cover the paths of caught failures" {
+  expect owed_here("try \{ {keep_a} fail } recover \{\n{a} }")
+    == "2: a may still be waiting for its cleanup, from line 1"
+  expect owed_here("try \{ {keep_a} } recover \{\nhand a to script }")
+    == "2: nothing named a is waiting for its cleanup here"
+  expect owed_here("{a} {b} try \{ do \"X\" {close_a} {keep_a} fail } recover \{}")
+    == "1: paths that meet have set these up in different orders: a, b"
 }

@@ -1,6 +1,8 @@
 // Reads a script's text. README.md has the syntax.
 import scan
-import ./script { Branch, Command, Duty, DutyId, Level, Mistake, Script, Statement, is_name_byte }
+import ./script {
+  Branch, Command, Duty, DutyId, Level, Mistake, Script, Statement, Try, is_name_byte,
+}
 
 // Blocks are read and lowered by recursion, so this keeps a script from overflowing the stack.
 const max_level = 1000
@@ -8,8 +10,8 @@ const max_level = 1000
 const word_bytes = ascii_set_where(is_name_byte)
 
 const keywords: List<Text> = [
-  "as", "block", "break", "cleanup", "continue", "do", "else", "fail", "hand", "if", "return",
-  "setup", "to", "while",
+  "as", "block", "break", "cleanup", "continue", "do", "else", "fail", "hand", "if", "recover",
+  "return", "setup", "to", "try", "while",
 ]
 
 // Some editors and terminals start a new line at these, and others don't.
@@ -17,12 +19,16 @@ const doubtful_breaks: List<Text> = ["\u{b}", "\u{c}", "\u{85}", "\u{2028}", "\u
 
 data OpenBlock { name: Text?, is_loop: Bool = false }
 
+data OpenTry { line: Int, failures: Int = 0 }
+
 type Parser {
   input: scan.Scanner,
   lines: scan.LineIndex,
   duty_ids: Map<Duty, DutyId> = Map(),
   // The blocks around the current position, by level.
   blocks: List<OpenBlock> = [OpenBlock { name: "script" }],
+  // The try blocks among those, outermost first.
+  tries: List<OpenTry> = [],
 }
 
 // Ends each line with LF, which is the only ending that the scanner knows.
@@ -75,6 +81,7 @@ fn can_reach_end(statement: Statement) -> Bool {
     :block(body) => can_reach_end_of(body)
     :choose(branches, otherwise) =>
       can_reach_end_of(otherwise) or branches.any(branch => can_reach_end_of(branch.body))
+    :attempt(attempt) => can_reach_end_of(attempt.body) or can_reach_end_of(attempt.recover)
     :break_loop(_) | :continue_loop(_) | :finish(_) => false
   }
 }
@@ -91,11 +98,16 @@ fn Parser.statement(edit self) -> Statement {
   if @eat_keyword("block") { return :block(@body(OpenBlock { name: @optional_name() })) }
   if @eat_keyword("if") { return @choice() }
   if @eat_keyword("while") { return @while_loop() }
+  if @eat_keyword("try") { return @attempt() }
   if @eat_keyword("break") { return :break_loop(@loop_to_leave()) }
   if @eat_keyword("continue") { return :continue_loop(@loop_to_leave()) }
   if @eat_keyword("return") { return :finish(:ok) }
-  if @eat_keyword("fail") { return :finish(:failed) }
-  fail @mistake("expected do, setup, hand, block, if, while, break, continue, return or fail")
+  if @eat_keyword("fail") {
+    _ = @note_failure()
+    return :finish(:failed)
+  }
+
+  fail @mistake("expected do, setup, hand, block, if, while, try, break, continue, return or fail")
 }
 
 fn Parser.setup(edit self) -> Statement {
@@ -105,7 +117,7 @@ fn Parser.setup(edit self) -> Statement {
     fail Mistake { line: command.line, message: "expected cleanup, to say what undoes {name}" }
   }
 
-  duty = Duty { name, cleanup: @command().text }
+  duty = Duty { name, cleanup: @quoted_text() }
   next_id = @duty_ids.size
   :set_up(@duty_ids.get_or_insert(duty, next_id), command)
 }
@@ -134,6 +146,29 @@ fn Parser.while_loop(edit self) -> Statement {
   question = @command()
   name: Text? = if @eat_keyword("as") { @name("a name for the loop") } else { none }
   :repeat(Branch { question, body: @body(OpenBlock { name, is_loop: true }) })
+}
+
+fn Parser.attempt(edit self) -> Statement {
+  @tries.push(OpenTry { line: @line() })
+  body = @body(OpenBlock { name: @optional_name() })
+  failures = @tries.pop()?.failures else panic("each try pops only itself")
+
+  if not @eat_keyword("recover") {
+    fail @mistake("expected recover, to say what follows a failure")
+  }
+
+  if failures == 0 {
+    fail @mistake("this recover block can never run, as no failure reaches it")
+  }
+
+  :attempt(Try { body, recover: @body(OpenBlock { name: none }), failures })
+}
+
+// Counts something that can fail here. Returns the line of the `try` that catches it.
+fn Parser.note_failure(edit self) -> Int? {
+  edit innermost = @tries.last() else return none
+  innermost.failures += 1
+  innermost.line
 }
 
 fn Parser.loop_to_leave(edit self) -> Level {
@@ -175,10 +210,14 @@ fn Parser.body(edit self, take block: OpenBlock) -> List<Statement> {
   statements
 }
 
-// Reads a command in quotes.
+// Reads any command but a cleanup, whose failure is never caught.
 fn Parser.command(edit self) -> Command {
+  text = @quoted_text()
+  Command { text, line: @line(), caught_by: @note_failure() }
+}
+
+fn Parser.quoted_text(edit self) -> Text {
   if not @input.eat_token(`"`) { fail @mistake("expected a command in double quotes") }
-  line = @line()
 
   var text = ""
   loop {
@@ -193,7 +232,7 @@ fn Parser.command(edit self) -> Command {
 
   _ = @input.eat(`"`)
   if text.is_blank() { fail @mistake("a command can't be blank") }
-  Command { text, line }
+  text
 }
 
 fn Parser.escape(edit self) -> Text {

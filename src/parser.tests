@@ -83,7 +83,7 @@ test "what follows a line break is read or refused, and never lost in a comment"
 
 test refusal {
   ""                                     => "accepted"
-  "\nretrun"                             => "2: expected do, setup, hand, block, if, while, break, continue, return or fail"
+  "\nretrun"                             => "2: expected do, setup, hand, block, if, while, try, break, continue, return or fail"
   `do SLEW`                              => "1: expected a command in double quotes"
   "do \"SLEW\ndo \"X\""                  => "1: this command has no closing quote"
   `do " "`                               => "1: a command can't be blank"
@@ -105,6 +105,58 @@ test refusal {
   `if "Q" { return } else { block { fail } } do "X"` =>
     "1: this can never run, as every path has left before it"
   `if "Q" { return } while "R" { fail } do "X"` => "accepted"
+}
+
+test "a command is caught by the innermost try block around it, which a recover block is outside" {
+  script = parse("""
+    try outer \{
+      try
+      \{ setup lamp "ON" cleanup "OFF" hand lamp to outer fail }
+      recover \{ do "LOG" }
+    } recover \{ do "CALL" }
+    """)
+
+  inner = Try {
+    body: [
+      :set_up(0, Command { text: "ON", line: 3, caught_by: 2 }),
+      :hand("lamp", 1, 3),
+      :finish(:failed),
+    ],
+    recover: [:run(Command { text: "LOG", line: 4, caught_by: 1 })],
+    failures: 2,
+  }
+
+  expect script.body
+    == [:attempt(Try { body: [:attempt(inner)], recover: [:run(command("CALL", 5))], failures: 1 })]
+}
+
+test "a try needs a recover block that a failure can reach" {
+  unreachable = "2: this recover block can never run, as no failure reaches it"
+  body =
+    each("", "return", "block \{}", `try { do "X" } recover {}`, `try { fail } recover { return }`)
+  expect refusal("try \{ {body} }\nrecover\n\{}") == unreachable
+  expect refusal(`try { do "X" }`) == "1: expected recover, to say what follows a failure"
+  expect refusal(`try { try { fail } recover { fail } } recover {}`) == "accepted"
+  expect refusal(`try { if "Q" {} } recover {} try { while "Q" {} } recover {}`) == "accepted"
+}
+
+test "what follows a try can run if either of its blocks can reach its end" {
+  expect refusal(`try { fail } recover {} do "Y"`) == "accepted"
+  expect refusal(`try { do "X" } recover { fail } do "Y"`) == "accepted"
+  expect refusal(`try { do "X" return } recover { fail } do "Y"`)
+    == "1: this can never run, as every path has left before it"
+}
+
+test "a try block's name is only known inside it, and isn't a loop's" {
+  expect refusal(`try arc { fail } recover { hand lamp to arc }`)
+    == "1: no block around this line is named arc"
+  expect refusal(`while "Q" { try arc { do "X" break arc } recover {} }`) == "1: arc isn't a loop"
+}
+
+test "the words for recovering can't be names" {
+  word = each("try", "recover")
+  expect refusal("setup {word} \"ON\" cleanup \"OFF\"") == "1: expected a name for what's set up"
+  expect refusal("setup {word}_1 \"ON\" cleanup \"OFF\"") == "accepted"
 }
 
 test "blocks can be nested 1,000 deep" {

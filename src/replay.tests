@@ -71,3 +71,24 @@ test "else if asks in order, and a plain break or continue means the innermost l
   expect sent(script, Plan { answers })
     == "OUTER, A+, INNER, B+, P, B-, INNER, B+, P, Q, X, Y, B-, INNER, B+, P, Q, B-, Z, A-, OUTER -> ok"
 }
+
+const arc = `setup a "A+" cleanup "A-" `
+  + `try { setup b "B+" cleanup "B-" setup c "C+" cleanup "C-" do "X" } `
+  + `recover { do "LOG" } do "Y"`
+
+test "a caught failure cleans up just the try block, and the script goes on" {
+  expect sent(arc, Plan {}) == "A+, B+, C+, X, C-, B-, Y, A- -> ok"
+  expect sent(arc, failing([3])) == "A+, B+, C+!, B-, LOG, Y, A- -> ok"
+  expect sent(arc, failing([4])) == "A+, B+, C+, X!, C-, B-, LOG, Y, A- -> ok"
+}
+
+test "a failure in a recover block, or after it, ends the script" {
+  expect sent(arc, failing([2, 3])) == "A+, B+!, LOG!, A- -> failed"
+  expect sent(arc, failing([2, 4])) == "A+, B+!, LOG, Y!, A- -> failed"
+}
+
+test "a failed cleanup is never caught" {
+  expect sent(arc, failing([5])) == "A+, B+, C+, X, C-!, B-, A- -> failed"
+  expect sent(arc, failing([4, 5])) == "A+, B+, C+, X!, C-!, B-, A- -> failed"
+  expect sent(arc, failing([4, 6])) == "A+, B+, C+, X!, C-, B-!, A- -> failed"
+}

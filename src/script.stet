@@ -25,6 +25,12 @@ pub data Script { duties: List<Duty>, body: List<Statement> }
 
 pub data Branch { question: Command, body: List<Statement> }
 
+pub data Try {
+  body: List<Statement>,
+  recover: List<Statement>,
+  failures: Int,  // How many commands and `fail` statements it catches.
+}
+
 pub type Statement =
   | run(Command)
   | set_up(duty: DutyId, Command)
@@ -32,6 +38,7 @@ pub type Statement =
   | block(List<Statement>)
   | choose(List<Branch>, otherwise: List<Statement>)
   | repeat(Branch)
+  | attempt(Try)
   | break_loop(Level)  // This is the level of the loop's body.
   | continue_loop(Level)
   | finish(Outcome)
