@@ -5,10 +5,15 @@ import ./replay { Run }
 import ./script { Duty }
 
 pub fn print(run: Run, duties: [Duty]) -> Text {
-  var rows = List<List<Text>>()
+  var rows = List<List<Text>>(), caught = 0
   for index, event in run.events {
     reply = if event.reply == :failed { "FAILED" } else { event.reply.name }
-    purpose = listing.purpose(event.instruction, duties) else panic("each event is a command")
+    var purpose = listing.purpose(event.instruction, duties) else panic("each event is a command")
+    if event.reply == :failed and event.instruction.caught_by() is some(line) {
+      purpose.add(", caught by line {line}")
+      caught += 1
+    }
+
     rows.push(["{index + 1}", event.command, reply, purpose])
   }
 
@@ -16,7 +21,12 @@ pub fn print(run: Run, duties: [Duty]) -> Text {
   cleanups = run.events.count(event => event.instruction is :clean_up(_, _))
   var text = unicode.format_table(rows, [:right])
   text.add("stop {run.outcome.name}: {setups.with_noun("setup", "setups")} succeeded, ")
-  text.add("{cleanups.with_noun("cleanup", "cleanups")} attempted\n")
+  text.add("{cleanups.with_noun("cleanup", "cleanups")} attempted")
+  if caught > 0 {
+    text.add(", {caught.with_noun("failure", "failures")} caught")
+  }
+
+  text.add("\n")
 
   for index, event in run.events {
     if event.instruction is :clean_up(duty, _) and event.reply == :failed {
