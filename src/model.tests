@@ -30,12 +30,26 @@ fn Bench.send(edit self, command: Str, is_question: Bool = false) -> Reply {
 pub data Promise { name: Text, cleanup: Text, holder: Int }
 
 // Runs a script with a stack of promises, as a language with `defer` would.
-type Interpreter { bench: Bench, promises: List<Promise> = [] }
+type Interpreter {
+  bench: Bench,
+  promises: List<Promise> = [],
+  tries: List<OpenTry> = [],
+  catchers: Map<Int, Int> = Map(),
+}
+
+data OpenTry { id: Int, level: Int }
 
 pub fn interpret(script: Body, take bench: Bench) -> List<Text> {
   var interpreter = Interpreter { bench }
   exit = interpreter.body(script, 0)
   interpreter.bench.log + [if exit == :abort { "stop failed" } else { "stop ok" }]
+}
+
+// Returns each failed step that a try catches, with that try's id.
+pub fn catchers(script: Body, take bench: Bench) -> Map<Int, Int> {
+  var interpreter = Interpreter { bench }
+  _ = interpreter.body(script, 0)
+  interpreter.catchers
 }
 
 // Returns none if control goes on to the next piece. An exit has done its cleanups when it returns.
@@ -49,9 +63,9 @@ fn Interpreter.body(edit self, body: Body, level: Int) -> Exit? {
 
 fn Interpreter.piece(edit self, piece: Piece, level: Int) -> Exit? {
   match piece {
-    :work(_, command) => if @bench.send(command) == :failed { return @take_exit(:abort) }
+    :work(_, command) => if @bench.send(command) == :failed { return @fail_step() }
     :setup(_, name, command, cleanup) => {
-      if @bench.send(command) == :failed { return @take_exit(:abort) }
+      if @bench.send(command) == :failed { return @fail_step() }
       @promises.push(Promise { name, cleanup, holder: level })
     }
     :hand(_, name, to) => for edit promise in @promises {
@@ -61,7 +75,7 @@ fn Interpreter.piece(edit self, piece: Piece, level: Int) -> Exit? {
     :choice(branches, otherwise) => {
       for branch in branches {
         reply = @bench.send(branch.question, is_question: true)
-        if reply == :failed { return @take_exit(:abort) }
+        if reply == :failed { return @fail_step() }
         if reply == :yes { return @body(branch.body, level + 1) }
       }
 
@@ -69,16 +83,32 @@ fn Interpreter.piece(edit self, piece: Piece, level: Int) -> Exit? {
     }
     :repeat(branch) => loop {
       reply = @bench.send(branch.question, is_question: true)
-      if reply == :failed { return @take_exit(:abort) }
+      if reply == :failed { return @fail_step() }
       if reply == :no { break }
       exit = @body(branch.body, level + 1) else continue
       if exit == :break_from(level + 1) { break }
       if exit != :continue_in(level + 1) { return exit }
     }
+    :attempt(id, body, recover) => {
+      @tries.push(OpenTry { id, level: level + 1 })
+      exit = @body(body, level + 1)
+      _ = @tries.pop()
+      return if exit == :recover_from(level + 1) { @body(recover, level + 1) } else { exit }
+    }
+    :exit(_, :abort, _) => return @raise()
     :exit(_, exit, _) => return @take_exit(exit)
   }
 
   none
+}
+
+fn Interpreter.fail_step(edit self) -> Exit {
+  if @tries.last() is some(innermost) { @catchers[@bench.log.size] = innermost.id }
+  @raise()
+}
+
+fn Interpreter.raise(edit self) -> Exit {
+  @take_exit(if @tries.last() is some(innermost) { :recover_from(innermost.level) } else { :abort })
 }
 
 fn Interpreter.take_exit(edit self, exit: Exit) -> Exit {
@@ -86,7 +116,7 @@ fn Interpreter.take_exit(edit self, exit: Exit) -> Exit {
 }
 
 pub fn level_left_by(exit: Exit) -> Int {
-  if exit is :break_from(level) | :continue_in(level) { level } else { 0 }
+  if exit is :break_from(level) | :continue_in(level) | :recover_from(level) { level } else { 0 }
 }
 
 // Returns false as soon as a cleanup fails.

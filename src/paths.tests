@@ -28,8 +28,9 @@ pub type Survey {
   pub readonly exits: Map<Int, ExitSite> = Map(),
   // Whether some path has had something to hand over, for each `hand`.
   hands: Map<Int, Bool> = Map(),
-  // The paths that have left a loop's body, and are on their way to its question or its end.
+  // The paths that have taken an exit, and are on their way to where it leads.
   jumps: Map<Exit, Paths> = Map(),
+  on_failure: Exit = :abort,
   pub readonly sets_up_twice: Bool = false,
   // The names of each setup and of one that came while it was owed.
   pub readonly orders: Set<(Text, Text)> = Set(),
@@ -69,10 +70,15 @@ fn Survey.leave(edit self, id: Int, level: Int, paths: Paths) -> Paths {
   changed(paths, promises => promises.filter(promise => promise.holder < level))
 }
 
-// Returns the paths on which a command succeeds. Its failure is an exit from the whole script.
+// Returns the paths on which a command succeeds. Its failure is an exit.
 fn Survey.send(edit self, id: Int, paths: Paths) -> Paths {
-  _ = @leave(id, 0, since(paths, :failure(id)))
+  @take_exit(id, @on_failure, since(paths, :failure(id)))
   since(paths, :success(id))
+}
+
+fn Survey.take_exit(edit self, id: Int, exit: Exit, paths: Paths) {
+  left = @leave(id, level_left_by(exit), paths)
+  @jumps.get_or_insert(exit, Set()).add_all(left)
 }
 
 fn since(paths: Paths, origin: Origin) -> Paths {
@@ -125,9 +131,15 @@ fn Survey.piece(edit self, piece: Piece, level: Int, paths: Paths) -> Paths {
       since(asking, :refusal(branch.id))
         .union(@jumps.swap_remove(:break_from(level + 1)) else Set())
     }
+    :attempt(_, body, recover) => {
+      outer = replace(edit @on_failure, :recover_from(level + 1))
+      ended = @body(body, level + 1, paths)
+      @on_failure = outer
+      caught = @jumps.swap_remove(:recover_from(level + 1)) else Set()
+      ended.union(@body(recover, level + 1, caught))
+    }
     :exit(id, exit, _) => {
-      left = @leave(id, level_left_by(exit), paths)
-      @jumps.get_or_insert(exit, Set()).add_all(left)
+      @take_exit(id, if exit == :abort { @on_failure } else { exit }, paths)
       Set()
     }
   }

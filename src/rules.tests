@@ -8,6 +8,7 @@ import ./paths
 import ./replay { Plan }
 import ./samples { Body, seeds_from }
 import ./sequence { Flag, Sequence, Target }
+import ./transcript
 import ./verifier { Verified }
 
 fn made_up_answers(sequence: Sequence, edit rng: random.Rng) -> Map<Text, List<Bool>> {
@@ -23,17 +24,19 @@ fn made_up_answers(sequence: Sequence, edit rng: random.Rng) -> Map<Text, List<B
 
 // Commands with the same text can only share an instruction if they're on one line.
 fn sometimes_on_one_line(source: Str, seed: Int) -> Text {
-  if seed % 4 == 0 { source.replace("\n", " ") } else { source }
+  if seed % 8 < 2 { source.replace("\n", " ") } else { source }
 }
 
-fn replayed(verified: Verified, bench: Bench, leftover_flags: Set<Flag>) -> List<Text> {
-  run = replay.replay(verified, Plan {
+fn plan_for(bench: Bench) -> Plan {
+  Plan {
     failing_steps: Set.of(bench.failing_steps),
     failing_commands: Set.of(bench.failing_commands),
     answers: bench.answers,
-    leftover_flags,
-  })
+  }
+}
 
+fn replayed(verified: Verified, bench: Bench, leftover_flags: Set<Flag>) -> List<Text> {
+  run = replay.replay(verified, Plan { ..plan_for(bench), leftover_flags })
   run.events.map(event => "{event.command}: {event.reply.name}") + ["stop {run.outcome.name}"]
 }
 
@@ -77,6 +80,45 @@ test "the script, its listing and its replay agree, whichever commands fail" (se
       expect replayed(verified, bench, leftover_flags: all_flags.filter(_ => rng.chance(0.5)))
         == expected
       expect model.run_listing(text, bench) == expected
+    }
+  }
+}
+
+// Returns the line of each of a script's tries, by its id.
+fn try_lines(script: Body) -> Map<Int, Int> {
+  ids = script.tries()
+  var lines = Map<Int, Int>()
+  for index, line in script.source().lines() {
+    if line.trim().starts_with("try ") { lines[ids[lines.size]] = index + 1 }
+  }
+
+  lines
+}
+
+test "a replay's table marks and counts just the failures that are caught" (seed: u32) {
+  set_time_limit(120s)
+  for script_seed in seeds_from(seed) {
+    script = samples.make_up(script_seed)
+    verified = compiler.compile(script.source()) catch _ { continue }
+    lines = try_lines(script)
+
+    var rng = random.new(script_seed)
+    for bench in made_up_benches(script, verified.sequence, edit rng) {
+      run = replay.replay(verified, plan_for(bench))
+      table = transcript.print(run, verified.sequence.duties)
+      rows = table.lines()
+      catchers = model.catchers(script, bench)
+
+      expect table.count("caught by") == catchers.size
+      for step, id in catchers {
+        expect rows[step - 1].ends_with(", caught by line {lines[id]}")
+      }
+
+      expect rows[run.events.size].ends_with(match catchers.size {
+        0 => " attempted"
+        1 => " attempted, 1 failure caught"
+        else => " attempted, {catchers.size} failures caught"
+      })
     }
   }
 }
@@ -175,6 +217,8 @@ test "the made-up scripts that compile have each form of statement" {
     "continue level",
     "return",
     "fail",
+    "try \{",
+    "try level",
   ] {
     expect sources.count(source => source.contains(form)) >= 3
   }

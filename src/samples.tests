@@ -9,9 +9,16 @@ pub type Piece =
   | block(Body)
   | choice(List<Branch>, otherwise: Body?)
   | repeat(Branch)
+  | attempt(id: Int, Body, recover: Body)
   | exit(id: Int, Exit, is_bare: Bool)  // A bare break or continue doesn't name its loop.
 
-pub type Exit = break_from(Int) | continue_in(Int) | succeed | abort
+pub type Exit =
+  | break_from(Int)
+  | continue_in(Int)
+  | succeed
+  | abort
+  | recover_from(Int)  // No statement says this. It's where a failure in a try block leads.
+
 pub data Body { id: Int, is_named: Bool, pieces: List<Piece> }
 pub data Branch { id: Int, question: Text, body: Body }
 
@@ -20,6 +27,8 @@ data OpenBlock { is_loop: Bool, is_named: Bool }
 
 type Author {
   rng: random.Rng,
+  writes_tries: Bool,
+  tries_left: Int = 3,
   last_id: Int = 0,
   blocks: List<OpenBlock> = [],
   // A guess at what's set up and which level holds it, so that most scripts make sense.
@@ -30,14 +39,14 @@ type Author {
 const stock_commands: List<Text> = ["AGAIN", "AGAIN", "OFF a", `SAY "A\B" #1 on-fail done: \`]
 
 // Each generated seed stands for this many scripts.
-const scripts_per_seed = 8
+const scripts_per_seed = 16
 
 pub fn seeds_from(seed: u32) -> List<Int> {
   List.filled_by(scripts_per_seed, i => Int(seed) * scripts_per_seed + i)
 }
 
 pub fn make_up(seed: Int) -> Body {
-  var author = Author { rng: random.new(seed) }
+  var author = Author { rng: random.new(seed), writes_tries: seed % 2 == 1 }
   author.body(:script)
 }
 
@@ -77,12 +86,24 @@ fn goes_on(piece: Piece) -> Bool {
     :block(body) => body.pieces.all(goes_on)
     :choice(branches, some(otherwise)) =>
       branches.any(branch => branch.body.pieces.all(goes_on)) or otherwise.pieces.all(goes_on)
+    :attempt(_, body, recover) => body.pieces.all(goes_on) or recover.pieces.all(goes_on)
+    else => true
+  }
+}
+
+// Whether a failure can come out of it, other than a cleanup's.
+fn may_fail(piece: Piece) -> Bool {
+  match piece {
+    :hand(_, _, _) => false
+    :exit(_, exit, _) => exit == :abort
+    :block(body) | :attempt(_, _, body) => body.pieces.any(may_fail)
     else => true
   }
 }
 
 fn Author.piece(edit self, level: Int) -> Piece {
   id = @new_id()
+  if @writes_tries and level < 4 and @tries_left > 0 and @rng.chance(0.4) { return @attempt(id) }
   match @rng.below(if level < 4 { 16 } else { 10 }) {
     0..=3 => @setup(id, level)
     4..=7 => @hand(id)
@@ -107,7 +128,14 @@ fn Author.setup(edit self, id: Int, level: Int) -> Piece {
 
 fn Author.hand(edit self, id: Int) -> Piece {
   name = @rng.choice(@holders.keys()) else return @work(id)
-  to = @pick(@levels(block => block.is_named))
+  var to = @pick(@levels(block => block.is_named))
+
+  // Scripts with tries are longer, so most would be refused for handing a setup out of its loop.
+  if @writes_tries and @levels(block => block.is_loop).last() is some(pass) and @rng.chance(0.9) {
+    to = @rng.choice(@levels(block => block.is_named).filter(level => level >= pass))
+      else return @work(id)
+  }
+
   @holders[name] = if @rng.chance(0.5) { to } else { min(to, @holders[name]) }
   :hand(id, name, to)
 }
@@ -123,6 +151,20 @@ fn Author.choice(edit self) -> Piece {
   otherwise: Body? = if @rng.chance(0.5) { @body(:branch) } else { none }
   for name, holder in after_branches { @holders[name] = holder }
   :choice(branches, otherwise)
+}
+
+fn Author.attempt(edit self, id: Int) -> Piece {
+  @tries_left -= 1
+  spare_id = @new_id()
+  before = @holders
+  var body = @body(:plain)
+  if not body.pieces.any(may_fail) or @rng.chance(0.3) { body.pieces.insert(0, @work(spare_id)) }
+
+  after_body = @holders
+  @holders.retain((name, _) => before.has(name))
+  recover = @body(:branch)
+  for name, holder in after_body { @holders[name] = holder }
+  :attempt(id, body, recover)
 }
 
 fn Author.exit(edit self, id: Int) -> Piece {
@@ -154,6 +196,20 @@ pub fn Body.source(self, level: Int = 0) -> Text {
   @pieces.map(piece => "{"  ".repeat(level)}{source_of(piece, level)}\n").join("")
 }
 
+// Returns the ids of its tries, in the order of their lines.
+pub fn Body.tries(self) -> List<Int> {
+  @pieces
+    .flat_map(piece => match piece {
+      :attempt(id, body, recover) => body.tries() + recover.tries() + [id]
+      :block(body) => body.tries()
+      :repeat(branch) => branch.body.tries()
+      :choice(branches, otherwise) =>
+        branches.flat_map(branch => branch.body.tries()) + (otherwise?.tries() else [])
+      else => []
+    })
+    .sorted()
+}
+
 fn source_of(piece: Piece, level: Int) -> Text {
   match piece {
     :work(_, command) => "do {in_quotes(command)}"
@@ -174,12 +230,17 @@ fn source_of(piece: Piece, level: Int) -> Text {
       name = if branch.body.is_named { " as {block_name(level + 1)}" } else { "" }
       "while {in_quotes(branch.question)}{name} {braced(branch.body, level)}"
     }
+    :attempt(_, body, recover) => {
+      name = if body.is_named { " {block_name(level + 1)}" } else { "" }
+      "try{name} {braced(body, level)} recover {braced(recover, level)}"
+    }
     :exit(_, :break_from(_), true) => "break"
     :exit(_, :break_from(to), false) => "break {block_name(to)}"
     :exit(_, :continue_in(_), true) => "continue"
     :exit(_, :continue_in(to), false) => "continue {block_name(to)}"
     :exit(_, :succeed, _) => "return"
     :exit(_, :abort, _) => "fail"
+    :exit(_, :recover_from(_), _) => panic("no statement says this")
   }
 }
 
