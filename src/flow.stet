@@ -12,11 +12,12 @@ pub type Step =
   | hand(name: Text, to: Level, line: Int, next: StepId)
   | ask(Command, yes: StepId, no: StepId, caught: StepId?)
   | leave(Level, next: StepId)  // Leaves the block at this level, and those inside it.
-  | go_around(question: StepId)
+  | begin_try(next: StepId)
+  | go_around(start: StepId)  // Goes back to a loop's question, or to a `begin_try`.
   | stop(Outcome)
 
 // The graph is built from the end of the script to its start. So a step comes after those that it
-// leads to, except for a loop's `go_around`.
+// leads to, except for a `go_around`.
 pub data Flow { duties: List<Duty>, steps: List<Step>, start: StepId }
 
 // Where `break` and `continue` go, once they have left a loop's body.
@@ -25,6 +26,8 @@ data LoopExits { after: StepId, around: StepId }
 type Builder {
   steps: List<Step> = [],
   loops: Map<Level, LoopExits> = Map(),
+  // Where `retry` goes, once it has left the recover block at each level.
+  retries: Map<Level, StepId> = Map(),
   // The exits of the innermost try block that no failure has taken yet, or none outside any.
   catches: List<StepId>? = none,
 }
@@ -65,6 +68,10 @@ fn Builder.statement(edit self, statement: Statement, level: Level, next: StepId
     }
     :repeat(branch) => @while_loop(branch, level + 1, next)
     :attempt(attempt) => @attempt(attempt, level + 1, next)
+    :retry(question, recover_level) => {
+      again = @add(:leave(recover_level, @retries[recover_level]))
+      @add(:ask(question, again, next, @catch_failure()))
+    }
     :break_loop(body_level) => @add(:leave(body_level, @loops[body_level].after))
     :continue_loop(body_level) => @add(:leave(body_level, @loops[body_level].around))
     :finish(outcome) => {
@@ -85,6 +92,8 @@ fn Builder.while_loop(edit self, branch: Branch, body_level: Level, after: StepI
 }
 
 fn Builder.attempt(edit self, attempt: Try, level: Level, after: StepId) -> StepId {
+  around = @add(:go_around(after))  // This is corrected once the try block has its start.
+  @retries[level] = around
   recover = @block(attempt.recover, level, after)
 
   // Each failure has its own exit, since each may owe something different. Adding them all here
@@ -93,8 +102,11 @@ fn Builder.attempt(edit self, attempt: Try, level: Level, after: StepId) -> Step
   for _ in 0..attempt.failures { exits.push(@add(:leave(level, recover))) }
 
   outer = replace(edit @catches, exits.reversed())
-  start = @block(attempt.body, level, after)
+  first = @block(attempt.body, level, after)
   @catches = outer
+
+  start = @add(:begin_try(first))
+  @steps[around] = :go_around(start)
   start
 }
 

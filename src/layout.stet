@@ -17,9 +17,12 @@ pub fn lay_out(nodes: [Node], start: NodeId) -> List<Instruction> {
   instructions.map(instruction => instruction.retargeted(id => places[past_jump(nodes, id)]))
 }
 
-// Going straight to where a jump leads means that the jump itself needs no place.
+// Going straight to where a jump leads means that the jump itself needs no place. A retry's
+// jump may lead to another, if its try block starts with a loop or a try.
 fn past_jump(nodes: [Node], id: NodeId) -> NodeId {
-  if nodes[id].instruction is :jump(to) { to } else { id }
+  var at = id
+  while nodes[at].instruction is :jump(to) { at = to }
+  at
 }
 
 // Returns the nodes that can run, apart from jumps. A higher id is earlier in the script.

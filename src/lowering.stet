@@ -25,7 +25,7 @@ pub fn lower(flow: Flow, owed: [Debts?]) -> (Graph, NodeId) {
     }
 
     var entry = lowering.step(step, debts)
-    if step is :go_around(question) { loop_jumps[question] = entry }
+    if step is :go_around(start) { loop_jumps[start] = entry }
 
     // A loop is entered by the jump that closes it, so a path into it can be one that goes around.
     if loop_jumps.get(id) is some(jump) {
@@ -106,6 +106,7 @@ fn Lowering.step(edit self, step: Step, debts: Debts) -> NodeId {
       @graph.add(:ask(question, @entry(no), on_failure), @entry(yes))
     }
     :leave(level, next) => @exit_path(debts, level, @entry(next))
+    :begin_try(next) => @entry(next)
     :go_around(_) => @graph.add_jump()
     :stop(outcome) => @graph.add(:stop(outcome), none)
   }

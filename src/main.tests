@@ -262,3 +262,93 @@ test "a recover block that no failure reaches is refused" with scenarios {
     """
   expect_refusal(script, "6: this recover block can never run, as no failure reaches it")
 }
+
+test "a retry starts the try block afresh, until the answer is no" with scenarios {
+  script = """
+    setup dome "DOME OPEN" cleanup "DOME CLOSE"
+    try \{
+      setup lamp "LAMP ON" cleanup "LAMP OFF"
+      do "EXPOSE ARC"
+    } recover \{
+      setup fan "FAN ON" cleanup "FAN OFF"
+      retry if "AGAIN"
+      fail
+    }
+    do "PARK"
+    """
+  expect_replay(
+    script,
+    `--answer AGAIN=yes --fail-command "EXPOSE ARC"`,
+    """
+       1  DOME OPEN   ok      line 1, sets up dome
+       2  LAMP ON     ok      line 3, sets up lamp
+       3  EXPOSE ARC  FAILED  line 4, caught by line 2
+       4  LAMP OFF    ok      cleans up lamp
+       5  FAN ON      ok      line 6, sets up fan
+       6  AGAIN       yes     line 7
+       7  FAN OFF     ok      cleans up fan
+       8  LAMP ON     ok      line 3, sets up lamp
+       9  EXPOSE ARC  FAILED  line 4, caught by line 2
+      10  LAMP OFF    ok      cleans up lamp
+      11  FAN ON      ok      line 6, sets up fan
+      12  AGAIN       no      line 7
+      13  FAN OFF     ok      cleans up fan
+      14  DOME CLOSE  ok      cleans up dome
+      stop failed: 5 setups succeeded, 5 cleanups attempted, 2 failures caught
+
+      """,
+  )
+}
+
+test "a retry's question that fails is caught by the next try around" with scenarios {
+  script = """
+    setup heater "HEATER ON" cleanup "HEATER OFF"
+    setup dome "DOME OPEN" cleanup "DOME CLOSE"
+    try outer \{
+      setup guider "GUIDER ON" cleanup "GUIDER OFF"
+      try inner \{
+        hand heater to inner
+        if "CLOUDS" \{
+          fail
+        }
+        do "EXPOSE"
+      } recover \{
+        retry if "AGAIN"
+      }
+    } recover \{
+      do "CALL OPERATOR"
+    }
+    do "PARK"
+    """
+  expect_replay(
+    script,
+    `--answer CLOUDS=yes --fail-command AGAIN`,
+    """
+       1  HEATER ON      ok      line 1, sets up heater
+       2  DOME OPEN      ok      line 2, sets up dome
+       3  GUIDER ON      ok      line 4, sets up guider
+       4  CLOUDS         yes     line 7
+       5  HEATER OFF     ok      cleans up heater
+       6  AGAIN          FAILED  line 12, caught by line 3
+       7  GUIDER OFF     ok      cleans up guider
+       8  CALL OPERATOR  ok      line 15
+       9  PARK           ok      line 17
+      10  DOME CLOSE     ok      cleans up dome
+      stop ok: 3 setups succeeded, 3 cleanups attempted, 1 failure caught
+
+      """,
+  )
+}
+
+test "a retry that reaches a setup which may still be owed is refused" with scenarios {
+  script = """
+    try \{
+      setup lamp "LAMP ON" cleanup "LAMP OFF"
+      hand lamp to script
+      do "EXPOSE ARC"
+    } recover \{
+      retry if "AGAIN"
+    }
+    """
+  expect_refusal(script, "2: lamp may still be waiting for its cleanup, from line 2")
+}

@@ -29,7 +29,7 @@ pub fn analyze(flow: Flow) -> List<Debts?> {
   owed[flow.start] = Debts()
   is_stale[flow.start] = true
 
-  // One sweep follows the script from top to bottom, so only a loop calls for another.
+  // One sweep follows the script from top to bottom, so only a loop or a retry calls for another.
   while is_stale.has(true) {
     for id, step in reverse flow.steps {
       if not replace(edit is_stale[id], false) { continue }
@@ -76,10 +76,10 @@ fn successors(step: Step) -> List<StepId> {
   match step {
     :run(_, next, some(caught)) | :set_up(_, _, _, next, some(caught)) => [next, caught]
     :run(_, next, none) | :set_up(_, _, _, next, none) => [next]
-    :hand(_, _, _, next) | :leave(_, next) => [next]
+    :hand(_, _, _, next) | :leave(_, next) | :begin_try(next) => [next]
     :ask(_, yes, no, some(caught)) => [yes, no, caught]
     :ask(_, yes, no, none) => [yes, no]
-    :go_around(question) => [question]
+    :go_around(start) => [start]
     :stop(_) => []
   }
 }
@@ -103,7 +103,7 @@ fn debts_after(step: Step, debts: Debts, duties: [Duty]) -> Debts {
       Frozen.of(Debt { ..debt.value, holders: [to] })
     })
     :leave(level, _) => after_leaving(debts, level)
-    :run(_, _, _) | :ask(_, _, _, _) | :go_around(_) | :stop(_) => debts
+    :run(_, _, _) | :ask(_, _, _, _) | :begin_try(_) | :go_around(_) | :stop(_) => debts
   }
 }
 

@@ -165,3 +165,12 @@ test "the refusals cover the paths of caught failures" {
   expect owed_here("{a} {b} try \{ do \"X\" {close_a} {keep_a} fail } recover \{}")
     == "1: paths that meet have set these up in different orders: a, b"
 }
+
+test "a retry counts as a path into its try block" {
+  again = `recover { retry if "Q" }`
+  expect owed_here("{a} try \{ {here} {close_a} fail } {again}") == "a?[0]"
+  expect owed_here("try \{ {here} {a} } recover \{ {b} retry if \"Q\" }") == ""
+
+  // Nothing can fail once this is handed outward, so no retry comes back with it.
+  expect owed_here("try \{ {keep_a} } {again} {here}") == "a?[0]"
+}

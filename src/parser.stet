@@ -11,13 +11,13 @@ const word_bytes = ascii_set_where(is_name_byte)
 
 const keywords: List<Text> = [
   "as", "block", "break", "cleanup", "continue", "do", "else", "fail", "hand", "if", "recover",
-  "return", "setup", "to", "try", "while",
+  "retry", "return", "setup", "to", "try", "while",
 ]
 
 // Some editors and terminals start a new line at these, and others don't.
 const doubtful_breaks: List<Text> = ["\u{b}", "\u{c}", "\u{85}", "\u{2028}", "\u{2029}"]
 
-data OpenBlock { name: Text?, is_loop: Bool = false }
+data OpenBlock { name: Text?, is_loop: Bool = false, is_recover: Bool = false }
 
 data OpenTry { line: Int, failures: Int = 0 }
 
@@ -77,7 +77,7 @@ fn Parser.statements(edit self) -> List<Statement> {
 
 fn can_reach_end(statement: Statement) -> Bool {
   match statement {
-    :run(_) | :set_up(_, _) | :hand(_, _, _) | :repeat(_) => true
+    :run(_) | :set_up(_, _) | :hand(_, _, _) | :repeat(_) | :retry(_, _) => true
     :block(body) => can_reach_end_of(body)
     :choose(branches, otherwise) =>
       can_reach_end_of(otherwise) or branches.any(branch => can_reach_end_of(branch.body))
@@ -99,6 +99,7 @@ fn Parser.statement(edit self) -> Statement {
   if @eat_keyword("if") { return @choice() }
   if @eat_keyword("while") { return @while_loop() }
   if @eat_keyword("try") { return @attempt() }
+  if @eat_keyword("retry") { return @retry() }
   if @eat_keyword("break") { return :break_loop(@loop_to_leave()) }
   if @eat_keyword("continue") { return :continue_loop(@loop_to_leave()) }
   if @eat_keyword("return") { return :finish(:ok) }
@@ -107,7 +108,9 @@ fn Parser.statement(edit self) -> Statement {
     return :finish(:failed)
   }
 
-  fail @mistake("expected do, setup, hand, block, if, while, try, break, continue, return or fail")
+  fail @mistake(
+    "expected do, setup, hand, block, if, while, try, retry, break, continue, return or fail"
+  )
 }
 
 fn Parser.setup(edit self) -> Statement {
@@ -161,7 +164,17 @@ fn Parser.attempt(edit self) -> Statement {
     fail @mistake("this recover block can never run, as no failure reaches it")
   }
 
-  :attempt(Try { body, recover: @body(OpenBlock { name: none }), failures })
+  :attempt(Try { body, recover: @body(OpenBlock { name: none, is_recover: true }), failures })
+}
+
+fn Parser.retry(edit self) -> Statement {
+  level = @blocks.find_last_where(block => block.is_recover)
+    else fail @mistake("there's no recover block around this retry")
+  if not @eat_keyword("if") {
+    fail @mistake("expected if, and a question that says when to retry")
+  }
+
+  :retry(@command(), level)
 }
 
 // Counts something that can fail here. Returns the line of the `try` that catches it.

@@ -83,7 +83,7 @@ test "what follows a line break is read or refused, and never lost in a comment"
 
 test refusal {
   ""                                     => "accepted"
-  "\nretrun"                             => "2: expected do, setup, hand, block, if, while, try, break, continue, return or fail"
+  "\nretrun"                             => "2: expected do, setup, hand, block, if, while, try, retry, break, continue, return or fail"
   `do SLEW`                              => "1: expected a command in double quotes"
   "do \"SLEW\ndo \"X\""                  => "1: this command has no closing quote"
   `do " "`                               => "1: a command can't be blank"
@@ -153,8 +153,18 @@ test "a try block's name is only known inside it, and isn't a loop's" {
   expect refusal(`while "Q" { try arc { do "X" break arc } recover {} }`) == "1: arc isn't a loop"
 }
 
+test "a retry has to be inside a recover block, and ask a question" {
+  outside = "2: there's no recover block around this retry"
+  expect refusal("\nretry\nif \"Q\"") == outside
+  expect refusal("try \{\nretry if \"Q\" } recover \{}") == outside
+  expect refusal("try \{ fail } recover \{}\nblock \{ retry if \"Q\" }") == outside
+  expect refusal(`try { fail } recover { retry }`)
+    == "1: expected if, and a question that says when to retry"
+  expect refusal(`try { fail } recover { while "P" { retry if "Q" do "X" } }`) == "accepted"
+}
+
 test "the words for recovering can't be names" {
-  word = each("try", "recover")
+  word = each("try", "recover", "retry")
   expect refusal("setup {word} \"ON\" cleanup \"OFF\"") == "1: expected a name for what's set up"
   expect refusal("setup {word}_1 \"ON\" cleanup \"OFF\"") == "accepted"
 }

@@ -92,3 +92,29 @@ test "a failed cleanup is never caught" {
   expect sent(arc, failing([4, 5])) == "A+, B+, C+, X!, C-!, B-, A- -> failed"
   expect sent(arc, failing([4, 6])) == "A+, B+, C+, X!, C-, B-!, A- -> failed"
 }
+
+fn retrying(steps: [Int]) -> Plan {
+  Plan { ..failing(steps), answers: Map.of_pairs<Text, List<Bool>>([("AGAIN", [true, true])]) }
+}
+
+test "a retry cleans up its recover block first, and a failed cleanup stops it" {
+  script = `try { do "X" } recover { setup a "A+" cleanup "A-" block { retry if "AGAIN" } do "Y" }`
+  expect sent(script, retrying([1])) == "X!, A+, AGAIN, A-, X -> ok"
+  expect sent(script, retrying([1, 4])) == "X!, A+, AGAIN, A-! -> failed"
+  expect sent(script, retrying([1, 3])) == "X!, A+, AGAIN!, A- -> failed"
+  expect sent(script, failing([1])) == "X!, A+, AGAIN, Y, A- -> ok"
+}
+
+test "a retry in a try block starts the outer try again, and the inner one catches its failure" {
+  script = `try { do "X" } recover { try { retry if "AGAIN" } recover { do "LOG" } }`
+  expect sent(script, retrying([1])) == "X!, AGAIN, X -> ok"
+  expect sent(script, retrying([1, 2])) == "X!, AGAIN!, LOG -> ok"
+}
+
+test "a retry can go back to a try block that starts with a loop, a try or a failure" {
+  again = ` recover { retry if "AGAIN" }`
+  expect sent(`try { while "Q" {} }` + again, retrying([1])) == "Q!, AGAIN, Q -> ok"
+  expect sent(`try { try { do "X" }` + again + " }" + again, retrying([1, 2]))
+    == "X!, AGAIN!, AGAIN, X -> ok"
+  expect sent(`try { fail }` + again, retrying([])) == "AGAIN, AGAIN, AGAIN -> ok"
+}

@@ -39,7 +39,8 @@ pub type Statement =
   | choose(List<Branch>, otherwise: List<Statement>)
   | repeat(Branch)
   | attempt(Try)
-  | break_loop(Level)  // This is the level of the loop's body.
+  | retry(Command, Level)  // This is the level of the recover block.
+  | break_loop(Level)      // This is the level of the loop's body.
   | continue_loop(Level)
   | finish(Outcome)
 
