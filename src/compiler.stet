@@ -6,6 +6,7 @@ import ./ownership
 import ./parser
 import ./pruning
 import ./sequence { Sequence }
+import ./sharing
 import ./verifier { Verified }
 
 pub fn compile(text: Str) -> Verified {
@@ -13,7 +14,11 @@ pub fn compile(text: Str) -> Verified {
   owed = ownership.analyze(flow)
   overtakings = ownership.overtakings(flow, owed)
   (draft, draft_start) = lowering.lower(flow, owed)
-  (graph, start) = pruning.without_dead_writes(draft.nodes, draft_start)
+  var (graph, start) = pruning.without_dead_writes(draft.nodes, draft_start)
+  if flow.steps.any(step => step is :begin_try(_)) {
+    (graph, start) = sharing.with_shared_jumps(graph.nodes, start)
+  }
+
   instructions = layout.lay_out(graph.nodes, start)
   verifier.verify(Sequence { duties: flow.duties, instructions }, overtakings)
     else panic("the compiler has a bug: its sequence could break a rule about cleanups")

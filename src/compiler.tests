@@ -94,3 +94,17 @@ test "a try block's failures share one ladder, which leads into the recover bloc
 test "a try block that ends shares its path with a failure that has nothing to recover" {
   expect compiled("try \{ {a} do \"X\" } recover \{}").count("send A-") == 1
 }
+
+test "the way into a try block shares a path with a retry" {
+  script = "block \{ {a} }\ntry \{ do \"X\" } recover \{ {a} retry if \"AGAIN\" return }"
+  expect compiled(script).count("send A- on-fail") == 2  // The other is for the return.
+}
+
+test "a retry shares a path with the loop or the retry that its try block starts with" {
+  again = `recover { ` + a + ` retry if "AGAIN" return }`
+
+  // One path goes back and one returns. The inner retry's question also has one for its failure.
+  (first, paths) = each((`while "MORE" { ` + a + " }", 2), (`try { do "X" } ` + again, 3))
+  before = each("", "hand b to script")
+  expect compiled("{b} try \{ {before} {first} }\n{again}").count("send A- on-fail") == paths
+}

@@ -36,3 +36,10 @@ pub fn Node.successors(self) -> List<NodeId> {
   if @next is some(next) { successors.push(next) }
   successors
 }
+
+// A retry's jump may lead to another, if its try block starts with a loop or a try.
+pub fn past_jumps(nodes: [Node], id: NodeId) -> NodeId {
+  var at = id
+  while nodes[at].instruction is :jump(to) { at = to }
+  at
+}

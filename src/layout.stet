@@ -1,28 +1,21 @@
 // Puts a graph's nodes in a line: the script in its own order, and then the paths for failures.
-import ./graph { Node, NodeId }
+import ./graph { Node, NodeId, past_jumps }
 import ./sequence { Instruction, Target }
 
+// Going straight to where a jump leads means that the jump itself needs no place.
 pub fn lay_out(nodes: [Node], start: NodeId) -> List<Instruction> {
-  order = choose_order(nodes, past_jump(nodes, start))
+  order = choose_order(nodes, past_jumps(nodes, start))
 
   var instructions = List<Instruction>(), places = Map<NodeId, Target>()
   for i, id in order {
     places[id] = instructions.size
     instructions.push(nodes[id].instruction)
-    if nodes[id].next is some(next) and order.get(i + 1) != past_jump(nodes, next) {
+    if nodes[id].next is some(next) and order.get(i + 1) != past_jumps(nodes, next) {
       instructions.push(:jump(next))
     }
   }
 
-  instructions.map(instruction => instruction.retargeted(id => places[past_jump(nodes, id)]))
-}
-
-// Going straight to where a jump leads means that the jump itself needs no place. A retry's
-// jump may lead to another, if its try block starts with a loop or a try.
-fn past_jump(nodes: [Node], id: NodeId) -> NodeId {
-  var at = id
-  while nodes[at].instruction is :jump(to) { at = to }
-  at
+  instructions.map(instruction => instruction.retargeted(id => places[past_jumps(nodes, id)]))
 }
 
 // Returns the nodes that can run, apart from jumps. A higher id is earlier in the script.
@@ -42,7 +35,7 @@ fn choose_order(nodes: [Node], start: NodeId) -> List<NodeId> {
 fn find_needed(nodes: [Node], start: NodeId) -> List<Bool> {
   var is_needed = List.filled(nodes.size, false), waiting: List<NodeId> = [start]
   while waiting.pop() is some(found) {
-    id = past_jump(nodes, found)
+    id = past_jumps(nodes, found)
     if not replace(edit is_needed[id], true) { waiting.append(nodes[id].successors()) }
   }
 
