@@ -89,11 +89,18 @@ fn Interpreter.piece(edit self, piece: Piece, level: Int) -> Exit? {
       if exit == :break_from(level + 1) { break }
       if exit != :continue_in(level + 1) { return exit }
     }
-    :attempt(id, body, recover) => {
+    :attempt(id, body, recover) => loop {
       @tries.push(OpenTry { id, level: level + 1 })
       exit = @body(body, level + 1)
       _ = @tries.pop()
-      return if exit == :recover_from(level + 1) { @body(recover, level + 1) } else { exit }
+      if exit != :recover_from(level + 1) { return exit }
+      later_exit = @body(recover, level + 1)
+      if later_exit != :retry_from(level + 1) { return later_exit }
+    }
+    :retry(_, question, _, recover_level) => {
+      reply = @bench.send(question, is_question: true)
+      if reply == :failed { return @fail_step() }
+      if reply == :yes { return @take_exit(:retry_from(recover_level)) }
     }
     :exit(_, :abort, _) => return @raise()
     :exit(_, exit, _) => return @take_exit(exit)
@@ -116,7 +123,10 @@ fn Interpreter.take_exit(edit self, exit: Exit) -> Exit {
 }
 
 pub fn level_left_by(exit: Exit) -> Int {
-  if exit is :break_from(level) | :continue_in(level) | :recover_from(level) { level } else { 0 }
+  match exit {
+    :break_from(level) | :continue_in(level) | :recover_from(level) | :retry_from(level) => level
+    :succeed | :abort => 0
+  }
 }
 
 // Returns false as soon as a cleanup fails.

@@ -132,11 +132,22 @@ fn Survey.piece(edit self, piece: Piece, level: Int, paths: Paths) -> Paths {
         .union(@jumps.swap_remove(:break_from(level + 1)) else Set())
     }
     :attempt(_, body, recover) => {
-      outer = replace(edit @on_failure, :recover_from(level + 1))
-      ended = @body(body, level + 1, paths)
-      @on_failure = outer
-      caught = @jumps.swap_remove(:recover_from(level + 1)) else Set()
-      ended.union(@body(recover, level + 1, caught))
+      var starting = paths
+      loop {
+        outer = replace(edit @on_failure, :recover_from(level + 1))
+        ended = @body(body, level + 1, starting)
+        @on_failure = outer
+        caught = @jumps.swap_remove(:recover_from(level + 1)) else Set()
+        recovered = @body(recover, level + 1, caught)
+
+        count = starting.size
+        starting.add_all(@jumps.swap_remove(:retry_from(level + 1)) else Set())
+        if starting.size == count { return ended.union(recovered) }
+      }
+    }
+    :retry(id, _, exit_id, recover_level) => {
+      @take_exit(exit_id, :retry_from(recover_level), @send(id, paths))
+      since(paths, :refusal(id))
     }
     :exit(id, exit, _) => {
       @take_exit(id, if exit == :abort { @on_failure } else { exit }, paths)

@@ -219,6 +219,7 @@ test "the made-up scripts that compile have each form of statement" {
     "fail",
     "try \{",
     "try level",
+    "retry if",
   ] {
     expect sources.count(source => source.contains(form)) >= 3
   }

@@ -10,6 +10,7 @@ pub type Piece =
   | choice(List<Branch>, otherwise: Body?)
   | repeat(Branch)
   | attempt(id: Int, Body, recover: Body)
+  | retry(id: Int, question: Text, exit_id: Int, level: Int)  // The level is its recover block's.
   | exit(id: Int, Exit, is_bare: Bool)  // A bare break or continue doesn't name its loop.
 
 pub type Exit =
@@ -17,13 +18,14 @@ pub type Exit =
   | continue_in(Int)
   | succeed
   | abort
-  | recover_from(Int)  // No statement says this. It's where a failure in a try block leads.
+  | recover_from(Int)  // This is where a failure in a try block leads.
+  | retry_from(Int)    // And this is where a retry's yes leads.
 
 pub data Body { id: Int, is_named: Bool, pieces: List<Piece> }
 pub data Branch { id: Int, question: Text, body: Body }
 
-type BlockKind = script | plain | branch | pass
-data OpenBlock { is_loop: Bool, is_named: Bool }
+type BlockKind = script | plain | branch | pass | recover
+data OpenBlock { is_loop: Bool, is_recover: Bool, is_named: Bool }
 
 type Author {
   rng: random.Rng,
@@ -61,8 +63,8 @@ fn Author.command(edit self, usual: Str) -> Text {
 
 fn Author.body(edit self, kind: BlockKind) -> Body {
   level = @blocks.size
-  is_named = kind == :script or kind != :branch and @rng.chance(0.7)
-  @blocks.push(OpenBlock { is_loop: kind == :pass, is_named })
+  is_named = kind == :script or kind is :plain | :pass and @rng.chance(0.7)
+  @blocks.push(OpenBlock { is_loop: kind == :pass, is_recover: kind == :recover, is_named })
 
   var pieces = List<Piece>()
   for _ in 0..@rng.between(1, 6 - level) {
@@ -104,6 +106,10 @@ fn may_fail(piece: Piece) -> Bool {
 fn Author.piece(edit self, level: Int) -> Piece {
   id = @new_id()
   if @writes_tries and level < 4 and @tries_left > 0 and @rng.chance(0.4) { return @attempt(id) }
+  if @levels(block => block.is_recover).last() is some(recover) and @rng.chance(0.25) {
+    return :retry(id, @command("ASK {id}"), @new_id(), recover)
+  }
+
   match @rng.below(if level < 4 { 16 } else { 10 }) {
     0..=3 => @setup(id, level)
     4..=7 => @hand(id)
@@ -162,7 +168,7 @@ fn Author.attempt(edit self, id: Int) -> Piece {
 
   after_body = @holders
   @holders.retain((name, _) => before.has(name))
-  recover = @body(:branch)
+  recover = @body(:recover)
   for name, holder in after_body { @holders[name] = holder }
   :attempt(id, body, recover)
 }
@@ -234,13 +240,14 @@ fn source_of(piece: Piece, level: Int) -> Text {
       name = if body.is_named { " {block_name(level + 1)}" } else { "" }
       "try{name} {braced(body, level)} recover {braced(recover, level)}"
     }
+    :retry(_, question, _, _) => "retry if {in_quotes(question)}"
     :exit(_, :break_from(_), true) => "break"
     :exit(_, :break_from(to), false) => "break {block_name(to)}"
     :exit(_, :continue_in(_), true) => "continue"
     :exit(_, :continue_in(to), false) => "continue {block_name(to)}"
     :exit(_, :succeed, _) => "return"
     :exit(_, :abort, _) => "fail"
-    :exit(_, :recover_from(_), _) => panic("no statement says this")
+    :exit(_, :recover_from(_) | :retry_from(_), _) => panic("no statement is just this exit")
   }
 }
 
