@@ -109,6 +109,15 @@ fn debts_after(step: Step, debts: Debts, duties: [Duty]) -> Debts {
 
 // Returns what's still owed once the block at this level has been left.
 pub fn after_leaving(debts: [Frozen<Debt>], level: Level) -> Debts {
+  // Nothing that the block held is carried on, as into a recover block.
+  claim every kept in result {
+    every holder in kept.holders { holder < level }
+  }
+
+  // All that may be held outside it is, and in the same order.
+  claim result.map(kept => kept.duty)
+    == debts.filter(debt => debt.holders.any(holder => holder < level)).map(debt => debt.duty)
+
   var remaining = Debts(), settled = BitSet.new()
   for debt in debts {
     if not debt.may_outlive(level) {

@@ -112,6 +112,15 @@ pub fn replay(verified: Verified, plan: Plan) -> Run {
   claim only_cleans_up_after_fatal_failure(result.events)
   claim if has_fatal_failure(result.events) { result.outcome == :failed }
 
+  // Nothing catches a failed cleanup, so no recover block or retry can follow one.
+  claim every at, event in result.events {
+    if event.instruction is :clean_up(_, _) and event.reply == :failed {
+      result.outcome == :failed and every later in at..result.events.size {
+        result.events[later].instruction is :clean_up(_, _)
+      }
+    }
+  }
+
   // The newest setup is cleaned up first. The exception is for duties that a `hand` may part.
   claim every older in 0..verified.sequence.duties.size {
     every newer in 0..verified.sequence.duties.size {
