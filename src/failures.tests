@@ -1,6 +1,6 @@
 import ./script { Command }
 
-const work = Command { text: "WORK", line: 1 }
+const work = Box.of(Command { text: "WORK", line: 1 })
 
 // Checks a sequence whose one command, if it fails, goes on to these instructions at position 2.
 fn passes_with(after_failure: [Instruction]) -> Bool {
@@ -38,7 +38,7 @@ test "a failure that never reaches a stop is caught" {
   expect not passes_with([:write(:owed(0), false)]) and not passes_with([])
 }
 
-const tried = Command { ..work, caught_by: 1 }
+const tried = Box.of(Command { ..work.value, caught_by: 1 })
 
 test "a caught failure may go on to more work, and stop as ok" {
   command = each<Instruction>(:run(tried, 2), :set_up(0, tried, 2), :ask(tried, 1, 2))

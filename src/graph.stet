@@ -13,8 +13,8 @@ pub type Graph { pub readonly nodes: List<Node>, ids: Map<Node, NodeId> }
 
 pub fn Graph.new() -> Graph { Graph { nodes: [], ids: Map() } }
 
-// Returns the existing node, if there's one like this.
-pub fn Graph.add(edit self, take instruction: Instruction, next: NodeId?) -> NodeId {
+// Returns the existing node, if there's one like this. With many duties open, this is the hot spot.
+pub inline fn Graph.add(edit self, take instruction: Instruction, next: NodeId?) -> NodeId {
   node = Node { instruction, next }
   if @ids.get(node) is some(id) { return id }
   @ids[node] = @nodes.size

@@ -1,8 +1,8 @@
 import ./graph { Graph }
 import ./script { Command }
 
-const work = Command { text: "WORK", line: 2 }
-const more = Command { text: "MORE", line: 1 }
+const work = Box.of(Command { text: "WORK", line: 2 })
+const more = Box.of(Command { text: "MORE", line: 1 })
 
 test "a loop jumps back, failures come last, and what can't run is left out" {
   var graph = Graph.new()

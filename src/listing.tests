@@ -5,9 +5,9 @@ test "prints each kind of instruction, with a label only where one is needed" {
     duties: [Duty { name: "lamp", cleanup: "OFF" }, Duty { name: "lamp", cleanup: "DIM" }],
     instructions: [
       :write(:owed(1), false),
-      :set_up(0, Command { text: "ON", line: 1 }, 10),
-      :ask(Command { text: "MORE", line: 2 }, 5, 9),
-      :run(Command { text: `SAY "A\B"`, line: 3 }, 9),
+      :set_up(0, Box.of(Command { text: "ON", line: 1 }), 10),
+      :ask(Box.of(Command { text: "MORE", line: 2 }), 5, 9),
+      :run(Box.of(Command { text: `SAY "A\B"`, line: 3 }), 9),
       :jump(2),
       :write(:held_within(0, 2), true),
       :jump_unless(:owed(1), 8),

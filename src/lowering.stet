@@ -83,13 +83,13 @@ fn Lowering.step(edit self, step: Step, debts: Debts) -> NodeId {
   match step {
     :run(command, next, caught) => {
       on_failure = @after_failure(debts, caught)
-      @graph.add(:run(command, on_failure), @entry(next))
+      @graph.add(:run(Box.of(command), on_failure), @entry(next))
     }
     :set_up(duty, holder, command, next, caught) => {
       on_failure = @after_failure(debts, caught)
       noted = @note_holder(duty, [], holder, @entry(next))
       on_success = @note_owed(duty, true, noted)
-      @graph.add(:set_up(duty, command, on_failure), on_success)
+      @graph.add(:set_up(duty, Box.of(command), on_failure), on_success)
     }
     :hand(name, to, _, next) => {
       var entry = @entry(next)
@@ -103,7 +103,7 @@ fn Lowering.step(edit self, step: Step, debts: Debts) -> NodeId {
     }
     :ask(question, yes, no, caught) => {
       on_failure = @after_failure(debts, caught)
-      @graph.add(:ask(question, @entry(no), on_failure), @entry(yes))
+      @graph.add(:ask(Box.of(question), @entry(no), on_failure), @entry(yes))
     }
     :leave(level, next) => @exit_path(debts, level, @entry(next))
     :begin_try(next) => @entry(next)

@@ -2,8 +2,8 @@ import ./script { Command, Duty }
 import ./sequence { Sequence }
 import ./verifier
 
-const on = Command { text: "ON", line: 1 }
-const wanted = Command { text: "WANTED", line: 1 }
+const on = Box.of(Command { text: "ON", line: 1 })
+const wanted = Box.of(Command { text: "WANTED", line: 1 })
 const shutter = 0
 const lamp = 1
 
@@ -75,6 +75,6 @@ test "an order that's wrong on just one of two paths is caught" {
 
 test "after a caught failure, an older setup may only go first if it's listed" {
   var instructions = closing(lamp, shutter)
-  instructions[2] = :run(Command { ..on, caught_by: 1 }, 10)
+  instructions[2] = :run(Box.of(Command { ..on.value, caught_by: 1 }), 10)
   expect passes(instructions, [early_shutter]) and not passes(instructions)
 }

@@ -9,12 +9,13 @@ pub type Flag =
   | held_within(DutyId, Level)  // Its block is at this level or deeper. Only read while it's owed.
 
 // An instruction that doesn't jump or stop goes on to the next one. The sequencer doesn't tell a
-// setup or a cleanup from any other command.
+// setup or a cleanup from any other command. The passes go through instructions many times over, so
+// each only points to its command, and stays small.
 pub type Instruction =
-  | run(Command, on_failure: Target)
-  | set_up(duty: DutyId, Command, on_failure: Target)
+  | run(Box<Command>, on_failure: Target)
+  | set_up(duty: DutyId, Box<Command>, on_failure: Target)
   | clean_up(duty: DutyId, on_failure: Target)
-  | ask(Command, on_no: Target, on_failure: Target)
+  | ask(Box<Command>, on_no: Target, on_failure: Target)
   | write(Flag, Bool)
   | jump(Target)
   | jump_unless(Flag, Target)

@@ -1,7 +1,7 @@
 import ./script { Command, Duty }
 
-const on = Command { text: "ON", line: 1 }
-const wanted = Command { text: "WANTED", line: 1 }
+const on = Box.of(Command { text: "ON", line: 1 })
+const wanted = Box.of(Command { text: "WANTED", line: 1 })
 
 fn passes(instructions: [Instruction]) -> Bool {
   verify(Sequence { duties: [Duty { name: "lamp", cleanup: "OFF" }], instructions }, Set())
@@ -60,7 +60,7 @@ test "a failure that's ignored is caught, even if every cleanup is attempted" {
 }
 
 test "a caught failure still can't skip a cleanup, or cause one for a setup that failed" {
-  tried = Command { ..on, caught_by: 1 }
+  tried = Box.of(Command { ..on.value, caught_by: 1 })
   expect passes_with(2, :set_up(0, tried, 4))
   expect not passes_with(2, :set_up(0, tried, 5))
   expect not passes_with(4, :run(tried, 6))
