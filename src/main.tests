@@ -2,6 +2,7 @@
 import server/scenarios { CommandResult, run_command, write_file }
 
 const night: Str = embed "../examples/night.obs"
+const recovering: Str = embed "../examples/recovering.obs"
 
 fn with_tool(scene: fn()) {
   scenarios.run(main, autostart: false, files: [("night.obs", night)], scene)
@@ -351,4 +352,27 @@ test "a retry that reaches a setup which may still be owed is refused" with scen
     }
     """
   expect_refusal(script, "2: lamp may still be waiting for its cleanup, from line 2")
+}
+
+test "the example that recovers observes its target without an arc" with scenarios {
+  answers = `--answer "MORE TARGETS=yes" --answer "TIME TO SPARE=yes"`
+  expect_replay(recovering, answers + ` --fail-command "ARC LAMP ON"`, """
+     1  DOME OPEN      ok      line 2, sets up dome
+     2  MORE TARGETS   yes     line 4
+     3  MIRROR IN      ok      line 6, sets up mirror
+     4  ARC LAMP ON    FAILED  line 7, sets up lamp, caught by line 5
+     5  MIRROR OUT     ok      cleans up mirror
+     6  TIME TO SPARE  yes     line 10
+     7  MIRROR IN      ok      line 6, sets up mirror
+     8  ARC LAMP ON    FAILED  line 7, sets up lamp, caught by line 5
+     9  MIRROR OUT     ok      cleans up mirror
+    10  TIME TO SPARE  no      line 10
+    11  LOG NO ARC     ok      line 11
+    12  EXPOSE TARGET  ok      line 13
+    13  MORE TARGETS   no      line 4
+    14  PARK           ok      line 15
+    15  DOME CLOSE     ok      cleans up dome
+    stop ok: 3 setups succeeded, 3 cleanups attempted, 2 failures caught
+
+    """)
 }

@@ -35,3 +35,32 @@ awk 'BEGIN {
 }' > reversed.obs
 "$PROGRAM" replay reversed.obs --fail 3001 > out
 grep -qxF 'check s0 by hand: its cleanup failed at step 3001' out
+
+# 100,000 lines again, with a try and a retry for each target.
+awk 'BEGIN {
+  for (i = 0; i < 10; i++) printf "setup s%d \"OPEN %d\" cleanup \"CLOSE %d\"\n", i, i, i
+  for (i = 0; i < 20000; i++) {
+    printf "block target {\n try { setup lamp \"ON\" cleanup \"OFF\" do \"ARC\"\n"
+    printf "  if \"KEEP\" { hand lamp to target } }\n recover { retry if \"AGAIN\" }\n}\n"
+  }
+}' > recovering.obs
+"$PROGRAM" replay recovering.obs --answer AGAIN=yes,yes --fail-command ARC > out
+grep -qxF 'stop ok: 20,012 setups succeeded, 20,012 cleanups attempted, 20,002 failures caught' out
+
+# The deepest tries, each with something open. A failure at the bottom is passed up through them all.
+awk 'BEGIN {
+  for (i = 0; i < 1000; i++) printf "try { setup s%d \"ON\" cleanup \"OFF %d\"\n", i, i
+  print "do \"EXPOSE\""
+  for (i = 0; i < 1000; i++) print "} recover { retry if \"AGAIN\" }"
+}' > tries.obs
+"$PROGRAM" replay tries.obs --fail-command EXPOSE --fail-command AGAIN > out
+grep -qxF 'stop failed: 1,000 setups succeeded, 1,000 cleanups attempted, 1,000 failures caught' out
+
+# 2,400 duties in one try block, whose failures share a ladder down to the recover block.
+awk 'BEGIN {
+  print "try {"
+  for (i = 0; i < 2400; i++) printf "setup s%d \"ON\" cleanup \"OFF %d\"\n", i, i
+  print "} recover { retry if \"AGAIN\" }"
+}' > wide.obs
+"$PROGRAM" compile wide.obs > out
+[ "$(grep -c 'send "OFF 0"' out)" = 3 ]  # These are for success, recovery and a failed cleanup.
