@@ -38,11 +38,43 @@ and with 3 if output was lost. A replay that ends in `stop failed` has worked, a
 | `if "QUESTION" { … } else if "QUESTION" { … } else { … }` | Sends a command that answers yes or no. Each branch is a block. |
 | `while "QUESTION" as NAME { … }` | Loops. Each pass is a block, and `as NAME` is optional. |
 | `break NAME`, `continue NAME` | Leaves a loop, or its current pass. With no name, it's the innermost loop. |
-| `return`, `fail` | Ends the script, as `ok` or as `failed`. |
+| `return` | Ends the script as `ok`. |
+| `fail` | Acts as a command that has failed, but sends nothing. |
+| `try NAME { … } recover { … }` | Runs the first block. If something in it fails, leaves it and runs the second. The name is optional. |
+| `retry if "QUESTION"` | Can stand anywhere in a recover block. On yes, leaves the innermost one, and starts its try block afresh. |
 
-An exit cleans up all that's held by the blocks that it leaves, newest setup first. If any command
-fails, even a question or a cleanup, every cleanup that's still owed is attempted, and the script
+An exit cleans up all that's held by the blocks that it leaves, newest setup first. If a command or
+a question fails outside any try block, every cleanup that's still owed is attempted, and the script
 stops as `failed`.
+
+### Recovering
+
+This is examples/recovering.obs.
+
+    # If the arc lamp won't strike, put the mirror back, and then try again or skip the arc.
+    setup dome "DOME OPEN" cleanup "DOME CLOSE"
+
+    while "MORE TARGETS" {
+      try {
+        setup mirror "MIRROR IN" cleanup "MIRROR OUT"
+        setup lamp "ARC LAMP ON" cleanup "ARC LAMP OFF"
+        do "EXPOSE ARC"
+      } recover {
+        retry if "TIME TO SPARE"
+        do "LOG NO ARC"
+      }
+      do "EXPOSE TARGET"
+    }
+    do "PARK"
+
+When a `do`, a setup or a question fails, or `fail` runs, the innermost try block around that line
+is left. What it and the blocks inside it hold is cleaned up, even a duty that was handed inward.
+What's held outside stays on, even a duty that was handed outward. Then the recover block runs, and
+the script goes on after it. A recover block is outside its own try, so a failure there goes to the
+next try around, or ends the script.
+
+**A failed cleanup is never caught,** since a lamp may still be on. All that the whole script still
+owes is attempted, and it stops as `failed`.
 
 ## Sequences
 
@@ -107,6 +139,23 @@ The replay above prints each command that's sent, with its step number.
     6  SHUTTER CLOSE  ok      cleans up shutter
     stop failed: 2 setups succeeded, 2 cleanups attempted
 
+If a try catches a failure, its row gives the line of that `try`, and the `stop` line counts it. A
+`fail` statement has no row, and isn't counted. This is examples/recovering.obs with `--answer
+"MORE TARGETS=yes" --fail 4`.
+
+     1  DOME OPEN      ok      line 2, sets up dome
+     2  MORE TARGETS   yes     line 4
+     3  MIRROR IN      ok      line 6, sets up mirror
+     4  ARC LAMP ON    FAILED  line 7, sets up lamp, caught by line 5
+     5  MIRROR OUT     ok      cleans up mirror
+     6  TIME TO SPARE  no      line 10
+     7  LOG NO ARC     ok      line 11
+     8  EXPOSE TARGET  ok      line 13
+     9  MORE TARGETS   no      line 4
+    10  PARK           ok      line 15
+    11  DOME CLOSE     ok      cleans up dome
+    stop ok: 2 setups succeeded, 2 cleanups attempted, 1 failure caught
+
 Each of these options can be repeated.
 
 - `--fail 4` fails the fourth command that's sent. Replay with no failures to see the numbers.
@@ -118,18 +167,23 @@ Each of these options can be repeated.
 **Checked on every compile, by a check that's proved.** Before it prints anything, the compiler
 follows every path through the finished sequence, and panics if one could break a rule below. It's
 proved that when a sequence passes, these hold for each replay of it that ends, whichever commands
-fail, whatever the answers are, and whatever flags an earlier script left set.
+fail, whatever the answers are, however often it recovers or retries, and whatever flags an earlier
+script left set.
 
 - Each setup that succeeded gets exactly one cleanup attempt, after that setup and before the next
   of the same duty, and there are no other attempts.
-- Once any command has failed, even a cleanup, only cleanups are sent, and it stops as `failed`.
-- After a failure, what's still owed is cleaned up newest setup first.
-- Until then it's newest first too, except for the pairs of duties that the compiler lists as ones
-  that a `hand` may part, by keeping the newer on after the older one's block is left. Such a pair
-  may go in either order, anywhere in the script. Finding those pairs is only tested.
+- Once a cleanup has failed, only cleanups are sent, and it stops as `failed`. So no recover block
+  or retry sends anything else after that.
+- The same goes for any other command that fails, unless it's marked as one that a try catches.
+  Marking just the commands in try blocks is only tested.
+- After either of those failures, what's still owed is cleaned up newest setup first.
+- Until then it's newest first too, as on the way to a recover block, except for the pairs of duties
+  that the compiler lists as ones that a `hand` may part, by keeping the newer on after the older
+  one's block is left. Such a pair may go in either order, anywhere in the script. Finding those
+  pairs is only tested.
 
-The check sees the sequence and not the script. So it doesn't know where a block ends, or whether
-every line of the script made it into the sequence.
+The check sees the sequence and not the script. So it doesn't know where a block ends, where a
+recover block starts, or whether every line of the script made it into the sequence.
 
 **Proved, with no check.**
 
@@ -140,6 +194,8 @@ every line of the script made it into the sequence.
   comments say.
 - Each step of a replay has its instruction's own command, and fails exactly if that step or that
   command was chosen to fail.
+- When the compiler works out what's still owed after an exit, it keeps just the duties that may be
+  held outside the block that's left. Turning that into the right cleanups is only tested.
 
 **Only tested,** mostly on made-up scripts against plain models (src/rules.tests and
 src/flags.tests):
@@ -147,7 +203,11 @@ src/flags.tests):
 - that the compiler's sequences pass the check, that printing them doesn't panic, and that replays
   end
 - that a sequence does what its script says: which commands it has, which exit each cleanup runs at,
-  the order of a pair that a `hand` may part, and how it stops when no command has failed
+  the order of a pair that a `hand` may part, and how it stops when no command has failed, or each
+  failure was caught
+- that a recover block starts only once all that its try block held has been cleaned up, and that
+  catching a failure cleans up nothing that's held outside
+- that a replay's table marks and counts just the failures that are caught, each with the right line
 - that each exit reads just the flags for what its paths disagree about, and that every flag decides
   something. The path after a failed cleanup may read any flag that its exit leaves in doubt
 - that no flag is read before it's written, and that equal paths are shared
@@ -155,7 +215,8 @@ src/flags.tests):
   commands
 - that a script is refused only for a reason that NOTES.md lists. The rule on the order of setups
   also refuses a few scripts that would be safe
-- the command line, and the table that a replay prints, by examples
+- the command line, the rest of the table that a replay prints, and the refusals of a stray `retry`
+  and of a recover block that can never run, by examples
 
 ## Speed
 
@@ -167,4 +228,8 @@ Handing many open duties out of order makes the sequence itself long, as each st
 own path for failures. Closing 300 early, oldest first and each under an `if`, gives 95,000 lines in
 about a second. Closing 1,000 that way gives a million lines, and takes about a minute.
 
-src/compiler.stet lists the passes. NOTES.md has the open questions, and says what's refused.
+The same goes for a try block that hands many of its setups outward, between others that it keeps.
+600 setups with every other one handed out give 140,000 lines, in about half a minute. If it keeps
+them all or hands them all out, 2,400 take about a second.
+
+src/compiler.stet lists the passes. NOTES.md has the rules, and says what's refused.
