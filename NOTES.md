@@ -18,6 +18,7 @@ None.
 7. A replay shows what the printed sequence would do.
 8. A recover block starts only after all that its try block held has been cleaned up successfully,
    and catching a failure cleans up nothing that's held outside that block.
+9. Every label and flag in my sequence is plain ASCII, whatever I name things.
 
 ## Other rules
 - Scripts and sequences have the syntax in README.md. A command reports failure, a question is a
@@ -51,8 +52,16 @@ None.
 - Once a path has owed two duties together, their order counts for as long as each may be owed on
   some path. So a script can be refused although no path still owes the two in that order.
 - A statement that can never run is refused, and so is a block that has the name of one around it.
-- A name has ASCII letters, digits and underscores, and isn't a keyword. A command is UTF-8, isn't
-  blank, and has no control characters. Line breaks outside quotes don't matter.
+- A name has ASCII letters, digits, underscores and `á é í ó ú ü ñ Á É Í Ó Ú Ü Ñ`, in any order. It
+  isn't a keyword, but may begin like one. Names are matched, and shown to a person, as written.
+- Labels and flags have those letters without their marks. Names that differ only in their marks
+  are different names, so their labels and flags are numbered like any other repeats. Whichever is
+  set up first in the script's text gets `lampara.owed`, and the next gets `lampara.2.owed`.
+- Any other letter outside ASCII in a name is refused with "a name can't hold", the character and
+  its code point, at the name's line. So is a separate accent, whether it combines with its letter
+  or stands beside it, as `´` does. Anything else, such as a curly quote, just ends the name.
+- A command is UTF-8, isn't blank, and has no control characters. Line breaks outside quotes don't
+  matter.
 - `#` starts a comment, which runs to the end of its line. A line ends with LF, CR LF or CR. Any
   other line break after a `#`, such as a form feed or U+2028, is refused.
 - Blocks can be nested 1,000 deep.
