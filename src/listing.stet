@@ -1,6 +1,6 @@
 // Prints a sequence. README.md describes the format.
 import ./reading { Page, Token, is_word, is_writable, spelled }
-import ./script { Duty, DutyId }
+import ./script { Duty, DutyId, without_marks }
 import ./sequence { Flag, Instruction, Sequence, Target }
 
 part proofs/listing
@@ -90,7 +90,7 @@ fn flag_prefixes(duties: [Duty]) -> List<Text> {
   for duty in duties {
     invariant every prefix in prefixes { names.given.has(prefix) }
 
-    prefixes.push(names.unique(duty.name))
+    prefixes.push(names.unique(without_marks(duty.name)))
   }
 
   prefixes
@@ -129,9 +129,10 @@ fn label_for(instruction: Instruction, duties: [Duty]) -> Text {
 
   match instruction {
     :run(command, _) | :set_up(_, command, _) | :ask(command, _, _) => "line_{command.line}"
-    :clean_up(duty, _) => "cleanup_{duties[duty].name}"
-    :write(:owed(duty) | :held_within(duty, _), _) => "note_{duties[duty].name}"
-    :jump_unless(:owed(duty) | :held_within(duty, _), _) => "check_{duties[duty].name}"
+    :clean_up(duty, _) => "cleanup_{without_marks(duties[duty].name)}"
+    :write(:owed(duty) | :held_within(duty, _), _) => "note_{without_marks(duties[duty].name)}"
+    :jump_unless(:owed(duty) | :held_within(duty, _), _) =>
+      "check_{without_marks(duties[duty].name)}"
     :jump(_) => "onward"
     :stop(:ok) => "done"
     :stop(:failed) => "failed"

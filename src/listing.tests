@@ -38,3 +38,36 @@ test "prints each kind of instruction, with a label only where one is needed" {
 
     """
 }
+
+test "labels and flags lose their marks, and are numbered if that makes them the same" {
+  sequence = Sequence {
+    duties: ["lámpara", "lampara", "lampará"].map(name => Duty { name, cleanup: "OFF" }),
+    instructions: [
+      :jump(1),
+      :write(:owed(0), true),
+      :jump_unless(:owed(1), 4),
+      :jump_unless(:held_within(2, 1), 5),
+      :jump_unless(:owed(0), 6),
+      :clean_up(0, 7),
+      :clean_up(1, 7),
+      :stop(:failed),
+    ],
+  }
+
+  expect print(sequence) == """
+      jump note_lampara
+    note_lampara:
+      set lampara.owed
+      jump check_lampara unless lampara.2.owed
+      jump cleanup_lampara unless lampara.3.within_1
+    check_lampara:
+      jump cleanup_lampara.2 unless lampara.owed
+    cleanup_lampara:
+      send "OFF" on-fail failed                                 # cleans up lámpara
+    cleanup_lampara.2:
+      send "OFF"                                                # cleans up lampara
+    failed:
+      stop failed
+
+    """
+}
