@@ -1,13 +1,11 @@
 // Reads a script's text. README.md has the syntax.
 import scan
 import ./script {
-  Branch, Command, Duty, DutyId, Level, Mistake, Script, Statement, Try, is_name_byte,
+  Branch, Command, Duty, DutyId, Level, Mistake, Script, Statement, Try, is_name_char,
 }
 
 // Blocks are read and lowered by recursion, so this keeps a script from overflowing the stack.
 const max_level = 1000
-
-const word_bytes = ascii_set_where(is_name_byte)
 
 const keywords: List<Text> = [
   "as", "block", "break", "cleanup", "continue", "do", "else", "fail", "hand", "if", "recover",
@@ -260,14 +258,22 @@ fn Parser.name(edit self, wanted: Str) -> Text {
 
 fn Parser.optional_name(edit self) -> Text? {
   var ahead = @input
-  word = ahead.eat_word(word_bytes)
+  _ = ahead.skip_to_token()
+  word = ahead.eat_chars_while(is_name_char)
   if word.is_empty() or keywords.has(word) { return none }
   name: Text = word
   @input = ahead
   name
 }
 
-fn Parser.eat_keyword(edit self, keyword: Str) -> Bool { @input.eat_keyword(keyword, word_bytes) }
+// The scanner's own eat_keyword only knows ASCII, so it would find `do` in `doña`.
+fn Parser.eat_keyword(edit self, keyword: Str) -> Bool {
+  _ = @input.skip_to_token()
+  var ahead = @input
+  if not ahead.eat(keyword) or ahead.peek() is some(next) and is_name_char(next) { return false }
+  @input = ahead
+  true
+}
 
 fn Parser.line(self) -> Int { @lines.line_at(@input.offset()) }
 

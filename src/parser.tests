@@ -173,3 +173,28 @@ test "blocks can be nested 1,000 deep" {
   expect refusal(`block {`.repeat(1000) + "}".repeat(1000)) == "accepted"
   expect refusal(`block {`.repeat(1001)) == "1: blocks are nested more than 1000 deep"
 }
+
+test "a name may begin like any keyword, wherever it stands" {
+  name = "{each(keywords)}{each("ña", "Á")}"
+  text = "while \"Q\" as {name} \{ setup {name} \"ON\" cleanup \"OFF\" hand {name} to {name} "
+    + "if \"R\" \{ break {name} } continue {name} } "
+    + "block {name} \{} try {name} \{ fail } recover \{}"
+  script = parse(text)
+  expect script.duties == [Duty { name, cleanup: "OFF" }]
+  expect script.body[0] is :repeat(pass) and pass.body[1] == :hand(name, 1, 1)
+}
+
+test "a keyword isn't found at the start of a name" {
+  expect refusal(`setupñ "ON" cleanup "OFF"`).starts_with("1: expected do, setup, ")
+  expect refusal(`blockñ {}`).starts_with("1: expected do, setup, ")
+  expect refusal(`while "Q" asñ {}`) == `1: expected {`
+  expect refusal(`block ño { hand guía toño }`) == "1: expected to, and the block that takes guía"
+}
+
+test "names are matched exactly as they're written" {
+  expect refusal(`block año { hand a to ano }`) == "1: no block around this line is named ano"
+  expect refusal(`block año { hand a to aÑo }`) == "1: no block around this line is named aÑo"
+  expect refusal(`block año { block año {} }`) == "1: a block around this one is already named año"
+  expect refusal(`block año { block ano { block scrípt { block dó {} } } }`) == "accepted"
+  expect parse(`setup á "ON" cleanup "OFF" setup a "ON" cleanup "OFF"`).duties.size == 2
+}

@@ -118,3 +118,8 @@ test "a retry can go back to a try block that starts with a loop, a try or a fai
     == "X!, AGAIN!, AGAIN, X -> ok"
   expect sent(`try { fail }` + again, retrying([])) == "AGAIN, AGAIN, AGAIN -> ok"
 }
+
+test "names that differ only in their marks are handed and cleaned up apart" {
+  script = `block { setup á "1+" cleanup "1-" setup a "2+" cleanup "2-" hand a to script } do "X"`
+  expect sent(script, Plan {}) == "1+, 2+, 1-, X, 2- -> ok"
+}
