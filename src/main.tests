@@ -504,3 +504,18 @@ test "a refusal spells names as the script does" with scenarios {
     """
   expect_refusal(script, "2: nothing named lámpara is waiting for its cleanup here")
 }
+
+test "a name with any other letter is refused" with scenarios {
+  (script, message) = each(
+    (
+      "do \"SLEW\"\nblock calibração \{\n  do \"EXPOSE ARC\"\n}\n",
+      "2: a name can't hold ç (U+00E7)",
+    ),
+    (`setup λ "ARC LAMP ON" cleanup "ARC LAMP OFF"`, "1: a name can't hold λ (U+03BB)"),
+    (
+      "do \"SLEW\"\n\nsetup la\u{301}mpara \"ARC LAMP ON\" cleanup \"ARC LAMP OFF\"\n",
+      "3: a name can't hold \u{301} (U+0301), an accent that's typed as a separate character",
+    ),
+  )
+  expect_refusal(script, message)
+}

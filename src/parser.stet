@@ -1,5 +1,6 @@
 // Reads a script's text. README.md has the syntax.
 import scan
+import unicode
 import ./script {
   Branch, Command, Duty, DutyId, Level, Mistake, Script, Statement, Try, is_name_char,
 }
@@ -260,10 +261,28 @@ fn Parser.optional_name(edit self) -> Text? {
   var ahead = @input
   _ = ahead.skip_to_token()
   word = ahead.eat_chars_while(is_name_char)
+  if ahead.peek() is some(next) and refused_in_name(next) is some(found) {
+    fail Mistake { line: @lines.line_at(ahead.offset()), message: "a name can't hold {found}" }
+  }
+
   if word.is_empty() or keywords.has(word) { return none }
   name: Text = word
   @input = ahead
   name
+}
+
+// Describes the character that ended a name, if it looks like part of one. The code point tells
+// apart letters that look alike, such as a Latin and a Cyrillic a.
+fn refused_in_name(c: Char) -> Text? {
+  if Int(c) < 128 { return none }
+
+  found = "{c} (U+{Int(c).hex(4).upper_ascii()})"
+  match unicode.category(c) {
+    :nonspacing_mark | :spacing_mark | :enclosing_mark | :modifier_symbol =>
+      "{found}, an accent that's typed as a separate character"
+    _ if unicode.is_letter(c) => found
+    else => none
+  }
 }
 
 // The scanner's own eat_keyword only knows ASCII, so it would find `do` in `doña`.

@@ -198,3 +198,28 @@ test "names are matched exactly as they're written" {
   expect refusal(`block año { block ano { block scrípt { block dó {} } } }`) == "accepted"
   expect parse(`setup á "ON" cleanup "OFF" setup a "ON" cleanup "OFF"`).duties.size == 2
 }
+
+test "any other letter, or a separate accent, is refused anywhere in any name" {
+  apart = "an accent that's typed as a separate character"
+  (c, found) = each<(Text, Text)>(
+    ("ç", "ç (U+00E7)"),
+    ("À", "À (U+00C0)"),
+    ("º", "º (U+00BA)"),
+    ("λ", "λ (U+03BB)"),
+    ("星", "星 (U+661F)"),
+    ("𝛼", "𝛼 (U+1D6FC)"),
+    ("\u{301}", "\u{301} (U+0301), {apart}"),
+    ("\u{303}", "\u{303} (U+0303), {apart}"),
+    ("´", "´ (U+00B4), {apart}"),
+  )
+  start = each("setup", "hand", "hand a to", "block", "try", `while "Q" as`, "break", "continue")
+  name = "{each("", "la", "ñ", "do")}{c}{each("", "x")}"
+  expect refusal("{start} # The name is below.\n{name}\n") == "2: a name can't hold {found}"
+}
+
+test "what isn't a letter or an accent just ends a name" {
+  rest = each(" “ON”", "“ON”", "\u{a0}\"ON\"", "`ON`", "-1", " λ")
+  expect refusal("setup lámpara{rest}") == "1: expected a command in double quotes"
+  expect refusal("setup “ON”") == "1: expected a name for what's set up"
+  expect refusal("setup ñ\"ç\"cleanup\"a\u{301}\" block ñ#λ\n\{}") == "accepted"
+}
