@@ -170,7 +170,7 @@ pub fn run_listing(listing: Str, take bench: Bench) -> List<Text> {
 }
 
 // Splits a line at the spaces outside quotes, and leaves out its comment.
-fn words_of(line: Str) -> List<Text> {
+pub fn words_of(line: Str) -> List<Text> {
   var words: List<Text> = [""], is_quoted = false, is_escaped = false
   for c in line.chars {
     match c {

@@ -185,6 +185,20 @@ test "a duty may only overtake a newer one that a hand can part it from" (seed: 
   }
 }
 
+test "labels and flags are plain ASCII" (seed: u32) {
+  for script_seed in seeds_from(seed) {
+    sequence = (compiler.compile(samples.make_up(script_seed).source()).sequence) catch _ {
+      continue
+    }
+
+    for line in listing.print(sequence).lines() {
+      words = model.words_of(line)
+      is_command = words is ["send" | "ask", ..]
+      expect words[if is_command { 2 } else { 0 }..].all(word => word.bytes.is_ascii())
+    }
+  }
+}
+
 test "most made-up scripts compile, and many of those need each kind of flag" {
   listings = List.filled_by(200, seed => {
     listing.print(compiler.compile(samples.make_up(seed).source()).sequence) catch _ { "" }
@@ -220,6 +234,10 @@ test "the made-up scripts that compile have each form of statement" {
     "try \{",
     "try level",
     "retry if",
+    "setup doña",
+    "hand á",
+    "to toño",
+    "break toño",
   ] {
     expect sources.count(source => source.contains(form)) >= 3
   }

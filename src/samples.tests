@@ -30,6 +30,7 @@ data OpenBlock { is_loop: Bool, is_recover: Bool, is_named: Bool }
 type Author {
   rng: random.Rng,
   writes_tries: Bool,
+  writes_spanish: Bool,
   tries_left: Int = 3,
   last_id: Int = 0,
   blocks: List<OpenBlock> = [],
@@ -48,7 +49,12 @@ pub fn seeds_from(seed: u32) -> List<Int> {
 }
 
 pub fn make_up(seed: Int) -> Body {
-  var author = Author { rng: random.new(seed), writes_tries: seed % 2 == 1 }
+  var author = Author {
+    rng: random.new(seed),
+    writes_tries: seed % 2 == 1,
+    writes_spanish: seed % 3 == 0,
+  }
+
   author.body(:script)
 }
 
@@ -123,10 +129,12 @@ fn Author.piece(edit self, level: Int) -> Piece {
 
 fn Author.work(edit self, id: Int) -> Piece { :work(id, @command("WORK {id}")) }
 
-// Half of the setups draw on just two names, so that they meet each other.
+// Half of the setups draw on just two names, so that they meet each other. In Spanish, those two
+// differ only in a mark.
 fn Author.setup(edit self, id: Int, level: Int) -> Piece {
-  var name: Text = @pick<Text>(["a", "b"])
-  if @rng.chance(0.5) or @holders.has(name) and @rng.chance(0.95) { name = "d{id}" }
+  (second, stem) = if @writes_spanish { ("á", "doña") } else { ("b", "d") }
+  var name: Text = @pick<Text>(["a", second])
+  if @rng.chance(0.5) or @holders.has(name) and @rng.chance(0.95) { name = "{stem}{id}" }
   @holders[name] = level
   command = @command("ON {name}")
   :setup(id, name, command, if @rng.chance(0.9) { "OFF {name}" } else { @command("DIM {name}") })
@@ -264,5 +272,9 @@ fn in_quotes(command: Str) -> Text {
 fn braced(body: Body, level: Int) -> Text { "\{\n{body.source(level + 1)}{"  ".repeat(level)}}" }
 
 fn block_name(level: Int) -> Text {
-  if level == 0 { "script" } else { "level{level}" }
+  match level {
+    0 => "script"
+    2 => "toño"
+    else => "level{level}"
+  }
 }
