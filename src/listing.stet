@@ -45,6 +45,7 @@ spec fn are_distinct_labels(labels: Map<Target, Text>) -> Bool {
 
 pub fn print(sequence: Sequence) -> Text {
   claim reading.read(result).is_listing_of(sequence)
+  claim reading.read(result).has_ascii_words()
 
   printer = Printer {
     duties: sequence.duties,

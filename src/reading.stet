@@ -58,6 +58,20 @@ pub spec fn Page.leads_to(self, label: [u8], target: Int) -> Bool {
   @labels.has((label, target)) and every (name, at) in @labels { name != label or at == target }
 }
 
+// Its labels, its flags and all else that's outside quotes and comments are plain ASCII.
+pub spec fn Page.has_ascii_words(self) -> Bool {
+  (every (label, _) in @labels {
+    every c in label { c < 128 }
+  })
+    and every statement in @statements {
+      every token in statement {
+        if token is :word(word) {
+          every c in word { c < 128 }
+        }
+      }
+    }
+}
+
 // The page has the sequence's instructions and nothing else. Two of them name the same flag on the
 // page exactly when they do in the sequence.
 pub spec fn Page.is_listing_of(self, sequence: Sequence) -> Bool {

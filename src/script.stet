@@ -7,7 +7,7 @@ pub type Level = Int
 pub type DutyId = Int
 
 // These two hold nothing that would break a listing's lines or words apart.
-pub type Name = Text where it.size > 0 and it.chars.all(is_name_char)
+pub type Name = Text where it.size > 0 and not it.has('\n') and it.chars.all(is_name_char)
 pub type CommandText = Text where not it.has('\n')
 
 pub fn is_name_byte(c: u8) -> Bool { c is 'a'..='z' | 'A'..='Z' | '0'..='9' | '_' }

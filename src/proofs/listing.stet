@@ -75,4 +75,5 @@ proof fn page_is_listing(printer: Printer, page: Page, sequence: Sequence) {
   )
   require every at, _ in printer.labels { 0 <= at < sequence.instructions.size }
   claim page.is_listing_of(sequence)
+  claim page.has_ascii_words()
 }

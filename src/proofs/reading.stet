@@ -2,7 +2,7 @@
 part of reading
 
 pub spec fn is_word(text: [u8]) -> Bool {
-  text.size > 0 and every c in text { c != ' ' and c != '"' and c != '#' and c != '\n' }
+  text.size > 0 and every c in text { c < 128 and c != ' ' and c != '"' and c != '#' and c != '\n' }
 }
 
 pub spec fn is_writable(token: Token) -> Bool {
