@@ -37,6 +37,8 @@ fn unmarked(c: Char) -> Ascii? {
 pub fn without_marks(name: Name) -> Text {
   claim result.size > 0 and result.bytes.all(is_name_byte)
 
+  if name.bytes.all(is_name_byte) { return name }  // Most names have none, and copying is faster.
+
   var plain = ""
   for c in name.chars {
     plain.push(unmarked(c) else panic("a name holds nothing else"))
