@@ -64,3 +64,19 @@ awk 'BEGIN {
 }' > wide.obs
 "$PROGRAM" compile wide.obs > out
 [ "$(grep -c 'send "OFF 0"' out)" = 3 ]  # These are for success, recovery and a failed cleanup.
+
+# The first script again in Spanish. Only its comments should show the marks.
+sed 's/lamp/lámpara/g; s/target/toño/g' long.obs > largo.obs
+sed 's/lamp/lampara/g' long.obs | "$PROGRAM" compile - | sed '/#/s/lampara$/lámpara/' > expected
+"$PROGRAM" compile largo.obs | cmp - expected
+
+# 1,024 names that differ only in their marks, each with a flag of its own.
+awk 'BEGIN {
+  for (i = 0; i < 1024; i++) {
+    name = ""
+    for (bit = 1; bit < 1024; bit *= 2) name = name (int(i / bit) % 2 ? "ñ" : "n")
+    printf "if \"USE\" { setup %s \"ON\" cleanup \"OFF\" hand %s to script }\n", name, name
+  }
+}' > alike.obs
+"$PROGRAM" compile alike.obs > out
+[ "$(grep '^  set n[n.0-9]*owed$' out | sort -u | wc -l)" -eq 1024 ]
