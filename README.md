@@ -47,6 +47,16 @@ An exit cleans up all that's held by the blocks that it leaves, newest setup fir
 a question fails outside any try block, every cleanup that's still owed is attempted, and the script
 stops as `failed`.
 
+### Names
+
+The name of a setup, block, loop or try block can have ASCII letters, digits, underscores and these
+fourteen letters, in any position: `á é í ó ú ü ñ Á É Í Ó Ú Ü Ñ`. It can't be a keyword, but may
+begin like one, as `doña` does. Names are matched exactly as they're written, so `lámpara` and
+`lampara` are two names. Comments, replays and refusals spell them as the script does.
+
+Any other letter, such as `ç` or `λ`, is refused with "a name can't hold". So is an accent that's
+typed as a separate character after its letter.
+
 ### Recovering
 
 This is examples/recovering.obs.
@@ -127,6 +137,10 @@ to close it. The lamp has two, since it may or may not have been handed on.
 Where they're read, `lamp.owed` means that the lamp's cleanup is owed, and `lamp.within_2` that the
 block that holds it is nested at least 2 deep, with the script itself at 0.
 
+Labels and flags are plain ASCII. A name's letters lose their marks there, and keep their case, so
+`lámpara` gives `cleanup_lampara` and `lampara.owed`. Repeats are numbered, so if the script goes on
+to set up `lampara` too, that one's flag is `lampara.2.owed`.
+
 ## Replays
 
 The replay above prints each command that's sent, with its step number.
@@ -192,6 +206,8 @@ recover block starts, or whether every line of the script made it into the seque
   instruction and no other, and two flags have the same name only if they're the same flag. This is
   for a sequencer that reads the text as src/reading.stet does, and says nothing about what the
   comments say.
+- Read that way, every label and flag in the printed text is plain ASCII, whatever the names are.
+  Which plain letter stands for each Spanish one is only tested.
 - Each step of a replay has its instruction's own command, and fails exactly if that step or that
   command was chosen to fail.
 - When the compiler works out what's still owed after an exit, it keeps just the duties that may be
@@ -215,6 +231,8 @@ src/flags.tests):
   commands
 - that a script is refused only for a reason that NOTES.md lists. The rule on the order of setups
   also refuses a few scripts that would be safe
+- which characters a name can hold, that others are refused, and that names are matched and shown as
+  they're written
 - the command line, the rest of the table that a replay prints, and the refusals of a stray `retry`
   and of a recover block that can never run, by examples
 
