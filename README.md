@@ -180,38 +180,37 @@ Each of these options can be repeated.
 
 **Checked on every compile, by a check that's proved.** Before it prints anything, the compiler
 follows every path through the finished sequence, and panics if one could break a rule below. It's
-proved that when a sequence passes, these hold for each replay of it that ends, whichever commands
-fail, whatever the answers are, however often it recovers or retries, and whatever flags an earlier
-script left set.
+proved that a sequence that passes keeps these rules in every replay that ends. That's so whichever
+commands fail, whatever the answers are, however often it recovers or retries, and whatever flags an
+earlier script left set.
 
-- Each setup that succeeded gets exactly one cleanup attempt, after that setup and before the next
-  of the same duty, and there are no other attempts.
-- Once a cleanup has failed, only cleanups are sent, and it stops as `failed`. So no recover block
-  or retry sends anything else after that.
-- The same goes for any other command that fails, unless it's marked as one that a try catches.
-  Marking just the commands in try blocks is only tested.
-- After either of those failures, what's still owed is cleaned up newest setup first.
-- Until then it's newest first too, as on the way to a recover block, except for the pairs of duties
-  that the compiler lists as ones that a `hand` may part, by keeping the newer on after the older
-  one's block is left. Such a pair may go in either order, anywhere in the script. Finding those
-  pairs is only tested.
+- Each setup that succeeds gets exactly one cleanup attempt, before the same thing is set up again.
+  No other cleanup is attempted.
+- After a cleanup fails, or any other failure that no try catches, only cleanups are sent. They go
+  newest setup first, and the sequence stops as `failed`.
+- At all other times cleanups go newest setup first too, with one exception. If a `hand` may keep a
+  newer setup on after an older one is cleaned up, the check lets those two go in either order,
+  anywhere in the script.
 
-The check sees the sequence and not the script. So it doesn't know where a block ends, where a
-recover block starts, or whether every line of the script made it into the sequence.
+The check sees the sequence and not the script. It takes the compiler's word for which commands are
+setups, which cleanup command goes with each, which failures a try catches, and which pairs of
+setups get that exception. Nor does it know where a block ends, where a recover block starts, or
+whether every line of the script made it into the sequence. All of that is only tested.
 
 **Proved, with no check.**
 
-- The printed text reads back as the sequence's instructions, in order, and nothing else. Each
-  command comes back unchanged from its quotes. Each label that's jumped to marks the right
-  instruction and no other, and two flags have the same name only if they're the same flag. This is
-  for a sequencer that reads the text as src/reading.stet does, and says nothing about what the
-  comments say.
-- Read that way, every label and flag in the printed text is plain ASCII, whatever the names are.
-  Which plain letter stands for each Spanish one is only tested.
+- The printed text has the sequence's instructions, in order, and nothing else but labels and
+  comments. Each command comes back unchanged from its quotes, each jump leads to the right
+  instruction, and different flags have different names.
+- Every label and flag in the printed text is plain ASCII, whatever the names are. Which plain
+  letter stands for each Spanish one is only tested.
 - Each step of a replay has its instruction's own command, and fails exactly if that step or that
   command was chosen to fail.
-- When the compiler works out what's still owed after an exit, it keeps just the duties that may be
-  held outside the block that's left. Turning that into the right cleanups is only tested.
+- When a block is left, the compiler keeps track of just the cleanups that a block further out may
+  hold. Working out which block holds each, and sending it at the right exit, are only tested.
+
+The first two are for a sequencer that reads the text as src/reading.stet does. They don't cover
+what the comments say.
 
 **Only tested,** mostly on made-up scripts against plain models (src/rules.tests and
 src/flags.tests):
@@ -219,8 +218,8 @@ src/flags.tests):
 - that the compiler's sequences pass the check, that printing them doesn't panic, and that replays
   end
 - that a sequence does what its script says: which commands it has, which exit each cleanup runs at,
-  the order of a pair that a `hand` may part, and how it stops when no command has failed, or each
-  failure was caught
+  the order of two cleanups that get the exception for `hand`, and how it stops when no command has
+  failed, or each failure was caught
 - that a recover block starts only once all that its try block held has been cleaned up, and that
   catching a failure cleans up nothing that's held outside
 - that a replay's table marks and counts just the failures that are caught, each with the right line
