@@ -99,6 +99,75 @@ test "an option that has no effect is an error" with scenarios {
   })
 }
 
+const clouds = """
+  setup dome "DOME OPEN" cleanup "DOME CLOSE"
+  while "MORE TARGETS" \{
+    if "CLOUDS" \{
+      return
+    }
+    do "EXPOSE"
+  }
+  do "PARK"
+  """
+
+test "a replay says that an answer went unused, and still exits with 0" with scenarios {
+  with_tool(() => {
+    expect run_command("replay - --answer CLOUDS=yes", input: clouds) == CommandResult {
+      stdout: """
+        1  DOME OPEN     ok  line 1, sets up dome
+        2  MORE TARGETS  no  line 2
+        3  PARK          ok  line 8
+        4  DOME CLOSE    ok  cleans up dome
+        stop ok: 1 setup succeeded, 1 cleanup attempted
+
+        """,
+      stderr: "closeout: --answer: this run used 0 of 1 for \"CLOUDS\"\n",
+    }
+  })
+}
+
+test "a question's options count together, and it uses no answer when it fails" with scenarios {
+  options = `--answer CLOUDS=no --answer "MORE TARGETS=yes,yes" --answer CLOUDS=yes --fail 6`
+  with_tool(() => {
+    expect run_command("replay - {options}", input: clouds) == CommandResult {
+      stdout: """
+        1  DOME OPEN     ok      line 1, sets up dome
+        2  MORE TARGETS  yes     line 2
+        3  CLOUDS        no      line 3
+        4  EXPOSE        ok      line 6
+        5  MORE TARGETS  yes     line 2
+        6  CLOUDS        FAILED  line 3
+        7  DOME CLOSE    ok      cleans up dome
+        stop failed: 1 setup succeeded, 1 cleanup attempted
+
+        """,
+      stderr: "closeout: --answer: this run used 1 of 2 for \"CLOUDS\"\n",
+    }
+  })
+}
+
+test "an unused failure is reported after the unused answers" with scenarios {
+  options = `--answer "MORE TARGETS=yes,yes,no" --answer CLOUDS=yes --fail 9`
+  with_tool(() => {
+    expect run_command("replay - {options}", input: clouds) == CommandResult {
+      exit_code: 2,
+      stdout: """
+        1  DOME OPEN     ok   line 1, sets up dome
+        2  MORE TARGETS  yes  line 2
+        3  CLOUDS        yes  line 3
+        4  DOME CLOSE    ok   cleans up dome
+        stop ok: 1 setup succeeded, 1 cleanup attempted
+
+        """,
+      stderr: """
+        closeout: --answer: this run used 1 of 3 for "MORE TARGETS"
+        closeout: --fail: this run has no step 9
+
+        """,
+    }
+  })
+}
+
 fn expect_replay(script: Str, options: Str, stdout: Str) {
   with_tool(() => {
     expect run_command("replay - {options}", input: script) == CommandResult { stdout }
