@@ -1,5 +1,9 @@
 // These tests run the real main on a simulated machine.
+import random
+import shlex
 import server/scenarios { CommandResult, run_command, write_file }
+import ./model { Bench }
+import ./samples
 
 const night: Str = embed "../examples/night.obs"
 const recovering: Str = embed "../examples/recovering.obs"
@@ -165,6 +169,45 @@ test "an unused failure is reported after the unused answers" with scenarios {
 
         """,
     }
+  })
+}
+
+test "a replay reports just the options that it didn't use up" (seed: u32) with scenarios {
+  script = samples.make_up(seed)
+  sequence = (compiler.compile(script.source()).sequence) catch _ { return }
+  questions = sequence.instructions.filter_map(instruction => {
+    if instruction is :ask(question, _, _) { question.text } else { none }
+  })
+
+  var rng = random.new(seed)
+  failing_step = rng.between(1, 20)
+  var bench = Bench { answers: Map(), failing_steps: [failing_step] }
+  var options: List<Text> = ["--fail {failing_step}"]
+  for _ in 0..rng.below(8) {
+    question = rng.choice(questions) else break
+    answers = List.filled_by(rng.between(1, 3), _ => rng.chance(0.65))
+    words = answers.map(is_yes => if is_yes { "yes" } else { "no" }).join(",")
+    options.push("--answer " + shlex.quote("{question}={words}"))
+    bench.answers.get_or_insert(question, []).append(answers)
+  }
+
+  var stderr = ""
+  for question, left in model.answers_left(script, bench) {
+    if left.is_empty() { continue }
+    given = bench.answers[question].size
+    stderr.add("closeout: --answer: this run used {given - left.size} of {given} ")
+    stderr.add("for {samples.in_quotes(question)}\n")
+  }
+
+  steps = model.interpret(script, bench).size - 1  // The last entry is the stop.
+  if steps < failing_step {
+    stderr.add("closeout: --fail: this run has no step {failing_step}\n")
+  }
+
+  with_tool(() => {
+    result = run_command("replay - {options.join(" ")}", input: script.source())
+    expect result.stderr == stderr
+    expect result.exit_code == if steps < failing_step { 2 } else { 0 }
   })
 }
 

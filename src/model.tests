@@ -52,6 +52,13 @@ pub fn catchers(script: Body, take bench: Bench) -> Map<Int, Int> {
   interpreter.catchers
 }
 
+// Returns the answers that are still on the bench when the script has stopped.
+pub fn answers_left(script: Body, take bench: Bench) -> Map<Text, List<Bool>> {
+  var interpreter = Interpreter { bench }
+  _ = interpreter.body(script, 0)
+  interpreter.bench.answers
+}
+
 // Returns none if control goes on to the next piece. An exit has done its cleanups when it returns.
 fn Interpreter.body(edit self, body: Body, level: Int) -> Exit? {
   for piece in body.pieces {

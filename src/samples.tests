@@ -259,7 +259,7 @@ fn source_of(piece: Piece, level: Int) -> Text {
   }
 }
 
-fn in_quotes(command: Str) -> Text {
+pub fn in_quotes(command: Str) -> Text {
   var text = `"`
   for c in command.chars {
     if c is '"' | '\\' { text.push('\\') }
