@@ -67,4 +67,5 @@ None.
 - Blocks can be nested 1,000 deep.
 - Only one of a script's mistakes is reported at a time.
 - A replay prints its run and then exits with 2 if a `--fail` or `--fail-command` never took effect.
-  It refuses an `--answer` for a question that isn't in the script.
+  That's reported after any answers that are left over. It refuses an `--answer` for a question that
+  isn't in the script.

@@ -176,6 +176,12 @@ Each of these options can be repeated.
 - `--fail-command "ARC LAMP OFF"` fails that command whenever it's sent.
 - `--answer "CLOUDS=no,yes"` gives a question's answers in order. Any other answer is no.
 
+After the table, each question that has answers left over gets a line on standard error, in the
+order that you first gave them. Repeated options count together, and a question that fails uses no
+answer. The exit code doesn't change, since a chosen failure may rightly end a run early.
+
+    closeout: --answer: this run used 0 of 1 for "CLOUDS"
+
 ## What's proved, and what's tested
 
 **Checked on every compile, by a check that's proved.** Before it prints anything, the compiler
@@ -226,8 +232,8 @@ src/flags.tests):
 - that each exit reads just the flags for what its paths disagree about, and that every flag decides
   something. The path after a failed cleanup may read any flag that its exit leaves in doubt
 - that no flag is read before it's written, and that equal paths are shared
-- that a replay gives the chosen answers, and that the printed text, run by itself, sends the same
-  commands
+- that a replay gives the chosen answers and reports those that are left over, and that the printed
+  text, run by itself, sends the same commands
 - that a script is refused only for a reason that NOTES.md lists. The rule on the order of setups
   also refuses a few scripts that would be safe
 - which characters a name can hold, that others are refused, and that names are matched and shown as

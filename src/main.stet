@@ -5,7 +5,7 @@ import system
 import ./compiler
 import ./listing
 import ./parser
-import ./rehearsal { Rehearsal }
+import ./rehearsal { Rehearsal, unused_answers }
 import ./replay
 import ./script { Mistake }
 import ./transcript
@@ -48,6 +48,9 @@ fn rehearse(verified: Verified, rehearsal: Rehearsal) {
   plan = rehearsal.plan(verified.sequence) catch e { fail Failure.bad_request(e.message) }
   result = replay.replay(verified, plan)
   print(transcript.print(result, verified.sequence.duties))
+
+  // These don't change the exit code, since a chosen failure may rightly end a run early.
+  for message in unused_answers(plan, result) { io.print_error("closeout: {message}") }
   rehearsal.check_failures_happened(result) catch e { fail Failure.bad_request(e.message) }
 }
 

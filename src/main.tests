@@ -211,9 +211,9 @@ test "a replay reports just the options that it didn't use up" (seed: u32) with 
   })
 }
 
-fn expect_replay(script: Str, options: Str, stdout: Str) {
+fn expect_replay(script: Str, options: Str, stdout: Str, stderr: Str = "") {
   with_tool(() => {
-    expect run_command("replay - {options}", input: script) == CommandResult { stdout }
+    expect run_command("replay - {options}", input: script) == CommandResult { stdout, stderr }
   })
 }
 
@@ -257,19 +257,25 @@ test "a lamp that won't strike is skipped, and the night goes on" with scenarios
 
 test "a failure still counts as caught if a cleanup then fails" with scenarios {
   options = `--answer "MORE TARGETS=yes,yes" --fail 5 --fail-command "LAMP OFF"`
-  expect_replay(arcs, options, """
-    1  DOME OPEN     ok      line 1, sets up dome
-    2  MORE TARGETS  yes     line 2
-    3  MIRROR IN     ok      line 4, sets up mirror
-    4  LAMP ON       ok      line 5, sets up lamp
-    5  EXPOSE ARC    FAILED  line 6, caught by line 3
-    6  LAMP OFF      FAILED  cleans up lamp
-    7  MIRROR OUT    ok      cleans up mirror
-    8  DOME CLOSE    ok      cleans up dome
-    stop failed: 3 setups succeeded, 3 cleanups attempted, 1 failure caught
-    check lamp by hand: its cleanup failed at step 6
+  stderr = "closeout: --answer: this run used 1 of 2 for \"MORE TARGETS\"\n"
+  expect_replay(
+    arcs,
+    options,
+    """
+      1  DOME OPEN     ok      line 1, sets up dome
+      2  MORE TARGETS  yes     line 2
+      3  MIRROR IN     ok      line 4, sets up mirror
+      4  LAMP ON       ok      line 5, sets up lamp
+      5  EXPOSE ARC    FAILED  line 6, caught by line 3
+      6  LAMP OFF      FAILED  cleans up lamp
+      7  MIRROR OUT    ok      cleans up mirror
+      8  DOME CLOSE    ok      cleans up dome
+      stop failed: 3 setups succeeded, 3 cleanups attempted, 1 failure caught
+      check lamp by hand: its cleanup failed at step 6
 
-    """)
+      """,
+    stderr,
+  )
 }
 
 test "a caught failure leaves on what's been handed outward" with scenarios {
@@ -597,16 +603,22 @@ test "a loop and a try block can have names that begin like keywords" with scena
     do "PARK"
     """
   options = `--fail 3 --answer "MORE TARGETS=yes,yes"`
-  expect_replay(script, options, """
-    1  MORE TARGETS  yes     line 1
-    2  GUIDER ON     ok      line 4, sets up guía
-    3  EXPOSE        FAILED  line 7, caught by line 2
-    4  GUIDER OFF    ok      cleans up guía
-    5  LOG SKIPPED   ok      line 9
-    6  PARK          ok      line 13
-    stop ok: 1 setup succeeded, 1 cleanup attempted, 1 failure caught
+  stderr = "closeout: --answer: this run used 1 of 2 for \"MORE TARGETS\"\n"
+  expect_replay(
+    script,
+    options,
+    """
+      1  MORE TARGETS  yes     line 1
+      2  GUIDER ON     ok      line 4, sets up guía
+      3  EXPOSE        FAILED  line 7, caught by line 2
+      4  GUIDER OFF    ok      cleans up guía
+      5  LOG SKIPPED   ok      line 9
+      6  PARK          ok      line 13
+      stop ok: 1 setup succeeded, 1 cleanup attempted, 1 failure caught
 
-    """)
+      """,
+    stderr,
+  )
 }
 
 test "a refusal spells names as the script does" with scenarios {

@@ -40,6 +40,20 @@ fn bad_answer() -> BadOption {
   BadOption { message: `--answer takes a question and its answers, as in "CLOUDS=no,yes"` }
 }
 
+// Returns a message for each question that has answers left over, in the plan's order.
+pub fn unused_answers(plan: Plan, run: Run) -> List<Text> {
+  var times_answered = Map<Text, Int>()
+  for event in run.events {
+    if event.reply is :yes | :no { times_answered.increment(event.command) }
+  }
+
+  plan.answers.filter_map((question, answers) => {
+    used = times_answered.get(question) else 0
+    if used >= answers.size { return none }
+    "--answer: this run used {used} of {answers.size} for {quoted(question)}"
+  })
+}
+
 pub fn Rehearsal.check_failures_happened(self, run: Run) {
   if @steps.first_where(step => step > run.events.size) is some(step) {
     fail BadOption { message: "--fail: this run has no step {step}" }
