@@ -643,3 +643,20 @@ test "a name with any other letter is refused" with scenarios {
   )
   expect_refusal(script, message)
 }
+
+test "a setup that's refused is told of the one that's really still waiting" with scenarios {
+  script = """
+    block calibration \{
+      if "QUICK ARC" \{
+        setup lamp "LAMP LOW" cleanup "LAMP OFF"
+        hand lamp to calibration
+      } else \{
+        setup lamp "LAMP HIGH" cleanup "LAMP OFF"
+        hand lamp to script
+      }
+      do "EXPOSE ARC"
+    }
+    setup lamp "LAMP LOW" cleanup "LAMP OFF"
+    """
+  expect_refusal(script, "11: lamp may still be waiting for its cleanup, from line 6")
+}
