@@ -27,7 +27,7 @@ fn Bench.send(edit self, command: Str, is_question: Bool = false) -> Reply {
   reply
 }
 
-pub data Promise { name: Text, cleanup: Text, holder: Int }
+pub data Promise { setup_id: Int, name: Text, cleanup: Text, holder: Int }
 
 // Runs a script with a stack of promises, as a language with `defer` would.
 type Interpreter {
@@ -71,9 +71,9 @@ fn Interpreter.body(edit self, body: Body, level: Int) -> Exit? {
 fn Interpreter.piece(edit self, piece: Piece, level: Int) -> Exit? {
   match piece {
     :work(_, command) => if @bench.send(command) == :failed { return @fail_step() }
-    :setup(_, name, command, cleanup) => {
+    :setup(id, name, command, cleanup) => {
       if @bench.send(command) == :failed { return @fail_step() }
-      @promises.push(Promise { name, cleanup, holder: level })
+      @promises.push(Promise { setup_id: id, name, cleanup, holder: level })
     }
     :hand(_, name, to) => for edit promise in @promises {
       if promise.name == name { promise.holder = to }

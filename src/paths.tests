@@ -31,7 +31,8 @@ pub type Survey {
   // The paths that have taken an exit, and are on their way to where it leads.
   jumps: Map<Exit, Paths> = Map(),
   on_failure: Exit = :abort,
-  pub readonly sets_up_twice: Bool = false,
+  // For each setup's id, those of the setups of its name that some path leaves waiting there.
+  pub readonly waiting: Map<Int, Set<Int>> = Map(),
   // The names of each setup and of one that came while it was owed.
   pub readonly orders: Set<(Text, Text)> = Set(),
 }
@@ -41,6 +42,8 @@ pub fn survey(script: Body) -> Survey {
   _ = survey.body(script, 0, Set.of([Trail { promises: [], origin: :start }]))
   survey
 }
+
+pub fn Survey.sets_up_twice(self) -> Bool { @waiting.any((_, earlier) => not earlier.is_empty()) }
 
 pub fn Survey.has_empty_hand(self) -> Bool { @hands.any((_, is_used) => not is_used) }
 
@@ -93,13 +96,14 @@ fn Survey.piece(edit self, piece: Piece, level: Int, paths: Paths) -> Paths {
   match piece {
     :work(id, _) => @send(id, paths)
     :setup(id, name, _, cleanup) => {
+      edit waiting = @waiting.get_or_insert(id, Set())
       for promise in paths.keys().flat_map(path => path.promises) {
-        if promise.name == name { @sets_up_twice = true }
+        if promise.name == name { waiting.add(promise.setup_id) }
         @orders.add((promise.name, name))
       }
 
       // Keeping only the newer of two promises with one name lets a loop settle.
-      new = Promise { name, cleanup, holder: level }
+      new = Promise { setup_id: id, name, cleanup, holder: level }
       changed(@send(id, paths), promises => promises.filter(each => each.name != name) + [new])
     }
     :hand(id, name, to) => {

@@ -84,12 +84,11 @@ test "the script, its listing and its replay agree, whichever commands fail" (se
   }
 }
 
-// Returns the line of each of a script's tries, by its id.
-fn try_lines(script: Body) -> Map<Int, Int> {
-  ids = script.tries()
+// Returns the line of each statement that starts with a keyword, given their ids in order.
+fn lines_of(script: Body, keyword: Str, ids: [Int]) -> Map<Int, Int> {
   var lines = Map<Int, Int>()
   for index, line in script.source().lines() {
-    if line.trim().starts_with("try ") { lines[ids[lines.size]] = index + 1 }
+    if line.trim().starts_with("{keyword} ") { lines[ids[lines.size]] = index + 1 }
   }
 
   lines
@@ -100,7 +99,7 @@ test "a replay's table marks and counts just the failures that are caught" (seed
   for script_seed in seeds_from(seed) {
     script = samples.make_up(script_seed)
     verified = compiler.compile(script.source()) catch _ { continue }
-    lines = try_lines(script)
+    lines = lines_of(script, "try", script.tries())
 
     var rng = random.new(script_seed)
     for bench in made_up_benches(script, verified.sequence, edit rng) {
@@ -148,7 +147,7 @@ test "a script is only refused for a fault that it has" (seed: u32) {
     survey = paths.survey(script)
     _ = compiler.compile(script.source()) catch mistake {
       expect match mistake.message.words().list() {
-        [_, "may", "still", ..] => survey.sets_up_twice
+        [_, "may", "still", ..] => survey.sets_up_twice()
         ["nothing", "named", ..] => survey.has_empty_hand()
         ["paths", "that", "meet", ..] => {
           names = (mistake.message.cut(':').1 else "").split(',').map(name => name.trim())
@@ -160,7 +159,31 @@ test "a script is only refused for a fault that it has" (seed: u32) {
       continue
     }
 
-    expect not survey.sets_up_twice and not survey.has_empty_hand()
+    expect not survey.sets_up_twice() and not survey.has_empty_hand()
+  }
+}
+
+test "the setup that may still be waiting is one that some path leaves waiting there" (seed: u32) {
+  set_time_limit(120s)
+  has_rivals = each(true, false)
+  for script_seed in seeds_from(seed) {
+    script = if has_rivals {
+      samples.make_up_rivals(script_seed)
+    } else {
+      samples.make_up(script_seed)
+    }
+
+    _ = compiler.compile(script.source()) catch mistake {
+      blamed =
+        mistake.message.cut_text("still be waiting for its cleanup, from line ").1 else continue
+      waiting = paths.survey(script).waiting
+      lines = lines_of(script, "setup", waiting.keys().sorted())
+      expect waiting.any((id, earlier) => {
+        lines[id] == mistake.line and earlier.any(other => lines[other] == blamed.to_int())
+      })
+
+      continue
+    }
   }
 }
 

@@ -58,6 +58,38 @@ pub fn make_up(seed: Int) -> Body {
   author.body(:script)
 }
 
+// Makes up a script whose branches each set up one name and hand it somewhere, before it goes on
+// like any other and sets that name up again. Few of `make_up`'s scripts have such rivals.
+pub fn make_up_rivals(seed: Int) -> Body {
+  var author = Author { rng: random.new(seed), writes_tries: seed % 2 == 1, writes_spanish: false }
+  author.around_rivals(author.rng.between(1, 3))
+}
+
+fn Author.around_rivals(edit self, depth: Int) -> Body {
+  level = @blocks.size
+  @blocks.push(OpenBlock { is_loop: false, is_recover: false, is_named: true })
+  var pieces: List<Piece> = [
+    if level < depth {
+      :block(@around_rivals(depth))
+    } else {
+      :choice(List.filled_by(3, _ => @rival(level)), none)
+    },
+  ]
+
+  if @rng.chance(0.5) { pieces.push(@piece(level)) }
+  if level == 0 { pieces.push(:setup(@new_id(), "a", "ON a", "OFF a")) }
+  _ = @blocks.pop()
+  Body { id: @new_id(), is_named: true, pieces }
+}
+
+fn Author.rival(edit self, level: Int) -> Branch {
+  id = @new_id()
+  to = @rng.between(0, level)
+  @holders["a"] = to
+  pieces: List<Piece> = [:setup(@new_id(), "a", "ON a", "OFF a"), :hand(@new_id(), "a", to)]
+  Branch { id, question: "ASK {id}", body: Body { id: @new_id(), is_named: false, pieces } }
+}
+
 fn Author.new_id(edit self) -> Int {
   @last_id += 1
   @last_id
