@@ -45,6 +45,7 @@ None.
 - Each duty has its own flags, even if two are always owed together.
 - A `hand` does nothing on a path where its duty isn't owed. It's refused if no path owes it there.
 - A setup is refused if its name may still be owed, as when a loop hands it outward and goes around.
+  The message gives the line of a setup that some path really leaves waiting there.
 - Paths that meet are refused if no one order of setups fits what they may still owe, as with a, b
   on one and b, a on another, or with a, b and b, c and c, a on three. The message names only duties
   that the conflict needs. That rules out restarting a lamp under an `if` while a newer shutter is

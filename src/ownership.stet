@@ -10,7 +10,7 @@ pub data Debt {
   is_certain: Bool,      // It's owed on every path.
   holders: List<Level>,  // The blocks that hold it on some path, outermost first.
   older: BitSet,         // The other debts that were set up before it, on some path.
-  line: Int,             // The first line that may have set it up.
+  line: Int,             // Its first setup on the way here, which may have been cleaned up.
 }
 
 // What's owed at one step, from the oldest setup to the newest. Most steps share most of these.
@@ -34,6 +34,7 @@ pub fn analyze(flow: Flow) -> List<Debts?> {
     for id, step in reverse flow.steps {
       if not replace(edit is_stale[id], false) { continue }
       before = owed[id] else panic("a step is only stale once a path has reached it")
+      check_name_is_free(flow, id, before)
       after = debts_after(step, before, flow.duties)
       for next in successors(step) {
         // A setup that fails adds no debt.
@@ -87,13 +88,6 @@ fn successors(step: Step) -> List<StepId> {
 fn debts_after(step: Step, debts: Debts, duties: [Duty]) -> Debts {
   match step {
     :set_up(duty, holder, command, _, _) => {
-      // Flags can't count, so a name can only stand for one setup at a time.
-      name = duties[duty].name
-      if debts.first_where(debt => duties[debt.duty].name == name) is some(earlier) {
-        message = "{name} may still be waiting for its cleanup, from line {earlier.line}"
-        fail Mistake { line: command.line, message }
-      }
-
       older = duties_of(debts)
       debt = Debt { duty, is_certain: true, holders: [holder], older, line: command.line }
       debts + [Frozen.of(debt)]
@@ -200,6 +194,52 @@ fn on_both_paths(a: Debt, b: Debt) -> Frozen<Debt> {
 
 fn on_one_path(debt: Frozen<Debt>) -> Frozen<Debt> {
   if debt.is_certain { Frozen.of(Debt { ..debt.value, is_certain: false }) } else { debt }
+}
+
+// Flags can't count, so a name can only stand for one setup at a time.
+fn check_name_is_free(flow: Flow, id: StepId, debts: Debts) {
+  :set_up(duty, _, command, _, _) = flow.steps[id] else return
+  name = flow.duties[duty].name
+  if debts.any(debt => flow.duties[debt.duty].name == name) {
+    earlier = line_left_waiting(flow, name, id)
+    message = "{name} may still be waiting for its cleanup, from line {earlier}"
+    fail Mistake { line: command.line, message }
+  }
+}
+
+// One setup, on one path.
+data Waiting { at: StepId, holder: Level, line: Int }
+
+// Returns the first line whose setup of this name some path leaves waiting at `goal`. A Debt can't
+// tell, since it mixes setups that different blocks hold.
+fn line_left_waiting(flow: Flow, name: Str, goal: StepId) -> Int {
+  var pending = List<Waiting>()
+  for step in flow.steps {
+    if step is :set_up(duty, holder, command, next, _) and flow.duties[duty].name == name {
+      pending.push(Waiting { at: next, holder, line: command.line })
+    }
+  }
+
+  // A setup that's held further in gets no further than one that has been followed from here.
+  var outermost = Map<StepId, Level>()
+  while pending.pop() is some(waiting) {
+    if waiting.at == goal { return waiting.line }
+    if outermost.get(waiting.at) is some(holder) and holder <= waiting.holder { continue }
+    outermost[waiting.at] = waiting.holder
+
+    step = flow.steps[waiting.at]
+    match step {
+      :leave(level, _) if waiting.holder >= level => {}
+      :hand(handed, holder, _, at) if handed == name =>
+        pending.push(Waiting { ..waiting, at, holder })
+      :set_up(duty, _, _, _, caught) if flow.duties[duty].name == name => if caught is some(at) {
+        pending.push(Waiting { ..waiting, at })
+      }
+      else => for at in successors(step) { pending.push(Waiting { ..waiting, at }) }
+    }
+  }
+
+  panic("a debt is only there if some path owes it")
 }
 
 // A `hand` that no path reaches with its duty is most likely a misspelling.

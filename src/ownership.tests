@@ -68,6 +68,16 @@ test "a name can't be set up while it may still be owed" {
   expect owed_here(repeatedly("{keep_a} break")) == "accepted"
 }
 
+test "the setup that's blamed isn't one that every path has cleaned up" {
+  rivals = "try \{ {a} hand a to inner } recover \{\n{keep_a} }"
+  expect owed_here("block inner \{ {rivals} }\n{a}")
+    == "3: a may still be waiting for its cleanup, from line 2"
+
+  // Either of these can be waiting once it's been handed on.
+  expect owed_here("block inner \{ {rivals} hand a to script }\n{a}")
+    == "3: a may still be waiting for its cleanup, from line 1"
+}
+
 test "a hand needs something to hand over" {
   expect owed_here("block \{ {a} }\nhand a to script")
     == "2: nothing named a is waiting for its cleanup here"
