@@ -644,6 +644,24 @@ test "a name with any other letter is refused" with scenarios {
   expect_refusal(script, message)
 }
 
+test "a missing word is blamed on the line where its statement breaks off" with scenarios {
+  no_recover = """
+    try \{
+      setup lamp "LAMP ON" cleanup "LAMP OFF"
+      do "EXPOSE ARC"
+      if "CLOUDS" \{
+        fail
+      }
+    }
+
+    """
+  (script, message) = each<(Text, Text)>(
+    ("do\n\n\n# Now the target.\ndo \"EXPOSE\"\n", "1: expected a command in double quotes"),
+    (no_recover, "7: expected recover, to say what follows a failure"),
+  )
+  expect_refusal(script, message)
+}
+
 test "a setup that's refused is told of the one that's really still waiting" with scenarios {
   script = """
     block calibration \{
