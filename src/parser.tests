@@ -1,4 +1,5 @@
 import random
+import ./model
 import ./samples
 
 fn refusal(text: Str) -> Text {
@@ -105,6 +106,35 @@ test refusal {
   `if "Q" { return } else { block { fail } } do "X"` =>
     "1: this can never run, as every path has left before it"
   `if "Q" { return } while "R" { fail } do "X"` => "accepted"
+}
+
+// Returns the words, commands and braces of a made-up line. Only its commands start with a capital.
+fn tokens_of(line: Str) -> List<Text> {
+  model.words_of(line)
+    .map(word => if word[0] is 'A'..='Z' { samples.in_quotes(word) } else { word })
+}
+
+test "wherever a statement breaks off, it's refused at the line of its last part" (seed: u32) {
+  var rng = random.new(seed), text = ""
+  gaps: List<Text> = [" ", "\n", "\n\n  # A comment.\n"]
+  for line in samples.make_up(seed).source().lines() {
+    tokens = tokens_of(line)
+    for index, token in tokens {
+      text.add(gaps[rng.below(gaps.size)] + token)
+      last_line = text.count("\n") + 1
+
+      // A statement can end with its line, without an `else`, or without a loop's name.
+      if tokens.get(index + 1) is none | some("else") or token is "break" | "continue" {
+        stray = refusal("{text}\n\n?")
+        expect stray.starts_with("{last_line + 2}: expected do, setup, ")
+          or stray.starts_with("{last_line + 2}: this can never run")
+      } else {
+        for rest in ["", "\n", "\n\n?", "\n# The next statement.\nreturn\n"] {
+          expect refusal(text + rest).starts_with("{last_line}: expected ")
+        }
+      }
+    }
+  }
 }
 
 test "a command is caught by the innermost try block around it, which a recover block is outside" {
