@@ -66,6 +66,8 @@ None.
 - `#` starts a comment, which runs to the end of its line. A line ends with LF, CR LF or CR. Any
   other line break after a `#`, such as a form feed or U+2028, is refused.
 - Blocks can be nested 1,000 deep.
+- If the rest of a statement is missing or wrong, "expected …" gives the line of the last word,
+  command or brace that belonged to it. Something that begins no statement is refused at its own.
 - Only one of a script's mistakes is reported at a time.
 - A replay prints its run and then exits with 2 if a `--fail` or `--fail-command` never took effect.
   That's reported after any answers that are left over. It refuses an `--answer` for a question that

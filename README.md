@@ -237,6 +237,7 @@ src/flags.tests):
 - that a script is refused only for a reason that NOTES.md lists. The rule on the order of setups
   also refuses a few scripts that would be safe
 - that the setup which "may still be waiting" is one that some path leaves waiting there
+- that a statement that breaks off is refused at the line of its last part
 - which characters a name can hold, that others are refused, and that names are matched and shown as
   they're written
 - the command line, the rest of the table that a replay prints, and the refusals of a stray `retry`

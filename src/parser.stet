@@ -21,6 +21,8 @@ data OpenBlock { name: Text?, is_loop: Bool = false, is_recover: Bool = false }
 data OpenTry { line: Int, failures: Int = 0 }
 
 type Parser {
+  // Within a statement, this stays just after the last part that was read, so that a part that's
+  // missing is blamed on that line. So look for the next part on a copy.
   input: scan.Scanner,
   lines: scan.LineIndex,
   duty_ids: Map<Duty, DutyId> = Map(),
@@ -115,9 +117,7 @@ fn Parser.statement(edit self) -> Statement {
 fn Parser.setup(edit self) -> Statement {
   name = @name("a name for what's set up")
   command = @command()
-  if not @eat_keyword("cleanup") {
-    fail Mistake { line: command.line, message: "expected cleanup, to say what undoes {name}" }
-  }
+  if not @eat_keyword("cleanup") { fail @mistake("expected cleanup, to say what undoes {name}") }
 
   duty = Duty { name, cleanup: @quoted_text() }
   next_id = @duty_ids.size
@@ -207,7 +207,7 @@ fn Parser.body(edit self, take block: OpenBlock) -> List<Statement> {
     fail @mistake("a block around this one is already named {name}")
   }
 
-  if not @input.eat_token("\{") { fail @mistake("expected \{") }
+  if not @eat_token("\{") { fail @mistake("expected \{") }
   if @blocks.size > max_level {
     fail @mistake("blocks are nested more than {max_level} deep")
   }
@@ -229,7 +229,7 @@ fn Parser.command(edit self) -> Command {
 }
 
 fn Parser.quoted_text(edit self) -> Text {
-  if not @input.eat_token(`"`) { fail @mistake("expected a command in double quotes") }
+  if not @eat_token(`"`) { fail @mistake("expected a command in double quotes") }
 
   var text = ""
   loop {
@@ -287,9 +287,18 @@ fn refused_in_name(c: Char) -> Text? {
 
 // The scanner's own eat_keyword only knows ASCII, so it would find `do` in `doña`.
 fn Parser.eat_keyword(edit self, keyword: Str) -> Bool {
-  _ = @input.skip_to_token()
   var ahead = @input
-  if not ahead.eat(keyword) or ahead.peek() is some(next) and is_name_char(next) { return false }
+  if not ahead.eat_token(keyword) or ahead.peek() is some(next) and is_name_char(next) {
+    return false
+  }
+
+  @input = ahead
+  true
+}
+
+fn Parser.eat_token(edit self, token: Str) -> Bool {
+  var ahead = @input
+  if not ahead.eat_token(token) { return false }
   @input = ahead
   true
 }
