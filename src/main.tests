@@ -644,6 +644,23 @@ test "a name with any other letter is refused" with scenarios {
   expect_refusal(script, message)
 }
 
+test "a name with a hyphen, a sign or something invisible in it is refused for that"
+    with scenarios {
+  (script, message) = each(
+    (
+      "do \"SLEW\"\nsetup lámpara-arco \"LAMP ON\" cleanup \"LAMP OFF\"\n",
+      "2: a name can't hold - (U+002D)",
+    ),
+    (
+      "do \"SLEW\"\n\nwhile \"MORE TARGETS\" as n°1 \{\n  do \"EXPOSE\"\n}\n",
+      "3: a name can't hold ° (U+00B0)",
+    ),
+    ("setup lám\u{ad}para \"ON\" cleanup \"OFF\"", "1: a name can't hold \u{ad} (U+00AD)"),
+    ("setup lámpara\u{a0}\"ON\" cleanup \"OFF\"", "1: a name can't hold \u{a0} (U+00A0)"),
+  )
+  expect_refusal(script, message)
+}
+
 test "a missing word is blamed on the line where its statement breaks off" with scenarios {
   no_recover = """
     try \{
