@@ -253,3 +253,37 @@ test "what isn't a letter or an accent just ends a name" {
   expect refusal("setup “ON”") == "1: expected a name for what's set up"
   expect refusal("setup ñ\"ç\"cleanup\"a\u{301}\" block ñ#λ\n\{}") == "accepted"
 }
+
+// Each place for a name: what comes before it, the punctuation that can touch it, and the rest.
+const name_places: List<(Text, Text, Text)> = [
+  ("setup", `"`, `"ON" cleanup "OFF"`),
+  ("hand", "", "to script"),
+  ("block \{ hand a to", "}", "}"),
+  ("block", "\{", "\{}"),
+  ("try", "\{", "\{ fail } recover \{}"),
+  (`while "Q" as`, "\{", "\{}"),
+  (`while "Q" { break`, "}", "}"),
+  (`while "Q" { continue`, "}", "}"),
+]
+
+fn expect_judged_after_names(c: Char) {
+  for (start, punctuation, rest) in name_places {
+    verdict = refusal("{start}\nlámpara{c}\n{rest}")
+    if " \t\n\r\u{c}#“”`{punctuation}".contains("{c}") or is_name_char(c) {
+      expect not verdict.contains("can't hold")
+    } else {
+      expect verdict.starts_with("2: a name can't hold {c} (U+{Int(c).hex(4).upper_ascii()})")
+    }
+  }
+}
+
+test "any character that can't stand right after a name is named in the refusal" (c: Char) {
+  expect_judged_after_names(c)
+}
+
+test "so is each character of Latin-1, and of Unicode's spaces and punctuation" {
+  (first, end) = each((0, 0x100), (0x2000, 0x2070))
+  for code in first..end {
+    expect_judged_after_names(Char.of(u32(code)) else panic("these are all characters"))
+  }
+}
