@@ -60,7 +60,11 @@ None.
   set up first in the script's text gets `lampara.owed`, and the next gets `lampara.2.owed`.
 - Any other letter outside ASCII in a name is refused with "a name can't hold", the character and
   its code point, at the name's line. So is a separate accent, whether it combines with its letter
-  or stands beside it, as `´` does. Anything else, such as a curly quote, just ends the name.
+  or stands beside it, as `´` does.
+- So is any other character right after a name that can't stand there. What can is a space, a tab, a
+  form feed, a line's end, `#`, and the `"`, `{` or `}` that may come next after that kind of name.
+  So `setup lamp{` is refused for its brace. `“`, `”` and the backtick just end the name, since
+  they're most likely meant for quotes.
 - A command is UTF-8, isn't blank, and has no control characters. Line breaks outside quotes don't
   matter.
 - `#` starts a comment, which runs to the end of its line. A line ends with LF, CR LF or CR. Any

@@ -55,7 +55,9 @@ begin like one, as `doña` does. Names are matched exactly as they're written, s
 `lampara` are two names. Comments, replays and refusals spell them as the script does.
 
 Any other letter, such as `ç` or `λ`, is refused with "a name can't hold". So is an accent that's
-typed as a separate character after its letter.
+typed as a separate character after its letter, and anything else that follows a name directly and
+can't stand there, such as a hyphen or a no-break space. The message gives its code point. Only `“`,
+`”` and the backtick are taken for a wrong kind of quote instead.
 
 ### Recovering
 

@@ -96,7 +96,10 @@ fn Parser.statement(edit self) -> Statement {
   if @eat_keyword("do") { return :run(@command()) }
   if @eat_keyword("setup") { return @setup() }
   if @eat_keyword("hand") { return @hand() }
-  if @eat_keyword("block") { return :block(@body(OpenBlock { name: @optional_name() })) }
+  if @eat_keyword("block") {
+    return :block(@body(OpenBlock { name: @optional_name(may_touch: "\{") }))
+  }
+
   if @eat_keyword("if") { return @choice() }
   if @eat_keyword("while") { return @while_loop() }
   if @eat_keyword("try") { return @attempt() }
@@ -115,7 +118,7 @@ fn Parser.statement(edit self) -> Statement {
 }
 
 fn Parser.setup(edit self) -> Statement {
-  name = @name("a name for what's set up")
+  name = @name("a name for what's set up", may_touch: `"`)
   command = @command()
   if not @eat_keyword("cleanup") { fail @mistake("expected cleanup, to say what undoes {name}") }
 
@@ -126,12 +129,12 @@ fn Parser.setup(edit self) -> Statement {
 
 fn Parser.hand(edit self) -> Statement {
   line = @line()
-  name = @name("the name of a setup")
+  name = @name("the name of a setup", may_touch: "")
   if not @eat_keyword("to") {
     fail @mistake("expected to, and the block that takes {name}")
   }
 
-  :hand(name, @level_of(@name("the name of a block")), line)
+  :hand(name, @level_of(@name("the name of a block", may_touch: "}")), line)
 }
 
 fn Parser.choice(edit self) -> Statement {
@@ -146,13 +149,18 @@ fn Parser.choice(edit self) -> Statement {
 
 fn Parser.while_loop(edit self) -> Statement {
   question = @command()
-  name: Text? = if @eat_keyword("as") { @name("a name for the loop") } else { none }
+  name: Text? = if @eat_keyword("as") {
+    @name("a name for the loop", may_touch: "\{")
+  } else {
+    none
+  }
+
   :repeat(Branch { question, body: @body(OpenBlock { name, is_loop: true }) })
 }
 
 fn Parser.attempt(edit self) -> Statement {
   @tries.push(OpenTry { line: @line() })
-  body = @body(OpenBlock { name: @optional_name() })
+  body = @body(OpenBlock { name: @optional_name(may_touch: "\{") })
   failures = @tries.pop()?.failures else panic("each try pops only itself")
 
   if not @eat_keyword("recover") {
@@ -185,7 +193,7 @@ fn Parser.note_failure(edit self) -> Int? {
 
 fn Parser.loop_to_leave(edit self) -> Level {
   line = @line()
-  name = @optional_name() else {
+  name = @optional_name(may_touch: "}") else {
     return @blocks.find_last_where(block => block.is_loop)
       else fail Mistake { line, message: "there's no loop around this line" }
   }
@@ -253,35 +261,54 @@ fn Parser.escape(edit self) -> Text {
   fail @mistake(`in a command, \ can only come before " or \`)
 }
 
-fn Parser.name(edit self, wanted: Str) -> Text {
-  @optional_name() else fail @mistake("expected {wanted}")
+fn Parser.name(edit self, wanted: Str, may_touch: Str) -> Text {
+  @optional_name(may_touch) else fail @mistake("expected {wanted}")
 }
 
-fn Parser.optional_name(edit self) -> Text? {
+// `may_touch` has the punctuation that can stand right after this name, with no space between.
+fn Parser.optional_name(edit self, may_touch: Str) -> Text? {
   var ahead = @input
   _ = ahead.skip_to_token()
   word = ahead.eat_chars_while(is_name_char)
-  if ahead.peek() is some(next) and refused_in_name(next) is some(found) {
-    fail Mistake { line: @lines.line_at(ahead.offset()), message: "a name can't hold {found}" }
+  is_keyword = keywords.has(word)
+  if ahead.peek() is some(next) {
+    is_refused = if word.is_empty() {
+      is_separate_accent(next) or unicode.is_letter(next)
+    } else {
+      // A keyword may be the start of the next statement, or of a name such as do-over.
+      not can_end_name(next, if is_keyword { `"{}` } else { may_touch })
+    }
+
+    if is_refused {
+      fail Mistake { line: @lines.line_at(ahead.offset()), message: cant_hold(next) }
+    }
   }
 
-  if word.is_empty() or keywords.has(word) { return none }
+  if word.is_empty() or is_keyword { return none }
   name: Text = word
   @input = ahead
   name
 }
 
-// Describes the character that ended a name, if it looks like part of one. The code point tells
-// apart letters that look alike, such as a Latin and a Cyrillic a.
-fn refused_in_name(c: Char) -> Text? {
-  if Int(c) < 128 { return none }
+// Curly quotes and backticks are most likely meant for quotes, so they're left to be refused as
+// that.
+fn can_end_name(c: Char, may_touch: Str) -> Bool {
+  c is ' ' | '\t' | '\n' | '\u{c}' | '#' | '“' | '”' | '`' or may_touch.chars.has(c)
+}
 
-  found = "{c} (U+{Int(c).hex(4).upper_ascii()})"
-  match unicode.category(c) {
-    :nonspacing_mark | :spacing_mark | :enclosing_mark | :modifier_symbol =>
-      "{found}, an accent that's typed as a separate character"
-    _ if unicode.is_letter(c) => found
-    else => none
+fn is_separate_accent(c: Char) -> Bool {
+  Int(c) >= 128
+    and unicode.category(c) is :nonspacing_mark | :spacing_mark | :enclosing_mark | :modifier_symbol
+}
+
+// The code point shows what's invisible, and tells apart letters that look alike, such as a Latin
+// and a Cyrillic a.
+fn cant_hold(c: Char) -> Text {
+  message = "a name can't hold {c} (U+{Int(c).hex(4).upper_ascii()})"
+  if is_separate_accent(c) {
+    "{message}, an accent that's typed as a separate character"
+  } else {
+    message
   }
 }
 

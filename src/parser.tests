@@ -247,8 +247,8 @@ test "any other letter, or a separate accent, is refused anywhere in any name" {
   expect refusal("{start} # The name is below.\n{name}\n") == "2: a name can't hold {found}"
 }
 
-test "what isn't a letter or an accent just ends a name" {
-  rest = each(" “ON”", "“ON”", "\u{a0}\"ON\"", "`ON`", "-1", " λ")
+test "a space, a comment or any kind of double quote just ends a name" {
+  rest = each(" “ON”", "“ON”", "”ON”", "`ON`", " -1", " λ")
   expect refusal("setup lámpara{rest}") == "1: expected a command in double quotes"
   expect refusal("setup “ON”") == "1: expected a name for what's set up"
   expect refusal("setup ñ\"ç\"cleanup\"a\u{301}\" block ñ#λ\n\{}") == "accepted"
@@ -286,4 +286,14 @@ test "so is each character of Latin-1, and of Unicode's spaces and punctuation" 
   for code in first..end {
     expect_judged_after_names(Char.of(u32(code)) else panic("these are all characters"))
   }
+}
+
+test "a keyword that's followed by what no statement has is taken for the start of a name" {
+  expect refusal(`block do-over {}`) == "1: a name can't hold - (U+002D)"
+  expect refusal("setup\ndo\"X\"") == "1: expected a name for what's set up"
+  expect refusal("block \{ hand\nreturn}") == "1: expected the name of a setup"
+}
+
+test "an ASCII sign in a name isn't called an accent" {
+  expect refusal(`block x^2 {}`) == "1: a name can't hold ^ (U+005E)"
 }
