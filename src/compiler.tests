@@ -71,6 +71,18 @@ test "a flag that a later pass reads is cleared by the cleanup" {
   expect sequence.contains("unless a.owed; clear a.owed; send A-")
 }
 
+test "each of a hundred duties keeps just the writes that it would have by itself" {
+  target = each(
+    `block t { if "Q" { setup a "A+" cleanup "A@" hand a to t } do "X" }`,
+    `block t { block { setup a "A+" cleanup "A@" if "Q" { hand a to t } } do "X" }`,
+  )
+  (opening, closing) = each(("", ""), (`while "MORE" {`, "}"))
+  targets = List.filled_by(100, number => target.replace("@", "{number}"))
+  one = compiled(opening + target + closing)
+  all = compiled(opening + targets.join(" ") + closing)
+  for word in ["set ", "clear ", " unless "] { expect all.count(word) == 100 * one.count(word) }
+}
+
 test "an older duty is only allowed to go first where a hand calls for it" {
   early = Set.of([Overtaking { older: 0, newer: 1 }])
   expect compile("{a} {b} block now \{ hand a to now }").overtakings == early

@@ -10,8 +10,13 @@ pub data Setup { at: Size, duty: DutyId, owed: List<DutyId> }
 pub data Place { at: Target, has_failed: Bool }
 
 // The older duties that may be owed beneath one duty, at each place. Most places share a set.
-pub type Beneath { sets: List<Set<DutyId>>, set_at: List<[SetId; 2]> }
-  claim every ids in @set_at { 0 <= ids[0] < @sets.size and 0 <= ids[1] < @sets.size }
+// `set_at` is as long as the sequence, so it's kept from one duty to the next. It numbers the sets
+// on from those that have been `dropped`, and a place that names one of those has nothing.
+pub type Beneath { sets: List<Set<DutyId>>, dropped: Size, set_at: List<[Int; 2]> }
+  claim @sets.size > 0
+  claim every ids in @set_at {
+    ids[0] < @dropped + @sets.size and ids[1] < @dropped + @sets.size
+  }
 
 // A position in `Beneath.sets`.
 type SetId = Int
@@ -20,7 +25,21 @@ pub spec fn Beneath.has(self, place: Place, older: DutyId) -> Bool {
   0 <= place.at < @set_at.size and @set_has(@id_at(place), older)
 }
 
-fn Beneath.id_at(self, place: Place) -> SetId { @set_at[place.at][Int(place.has_failed)] }
+fn Beneath.id_at(self, place: Place) -> SetId {
+  max(@set_at[place.at][Int(place.has_failed)], @dropped) - @dropped
+}
+
+fn Beneath.new(code_size: Size) -> Beneath {
+  Beneath { sets: [Set()], dropped: 0, set_at: List.filled(code_size, [0; 2]) }
+}
+
+fn Beneath.emptied(take self) -> Beneath {
+  claim every place: Place {
+    every older: DutyId { not result.has(place, older) }
+  }
+
+  Beneath { sets: [Set()], dropped: @dropped + @sets.size, set_at: take @set_at }
+}
 
 spec fn Beneath.set_has(self, id: SetId, older: DutyId) -> Bool {
   0 <= id < @sets.size and @sets[id].has(older)
@@ -88,26 +107,54 @@ pub fn may_overtake(allowed: Set<Overtaking>, older: DutyId, newer: DutyId, plac
   not place.has_failed and allowed.has(Overtaking { older, newer })
 }
 
-// Returns none if some run may clean up an older duty too soon.
-pub fn explore(
+// Returns what's beneath each duty, or none if some run may clean up an older duty too soon.
+pub fn explore_all(
   code: [Instruction],
   setups: [Setup],
   allowed: Set<Overtaking>,
+  duty_count: Size,
+) -> ProofOnly<List<Beneath>>? {
+  claim if result is some(all) {
+    all.size == duty_count
+      and every newer, beneath in all { is_ordered(code, setups, allowed, newer, beneath) }
+  }
+
+  var positions = List.filled(duty_count, List<Size>())
+  for position, setup in setups {
+    if edit positions.get(setup.duty) is some(own) { own.push(position) }
+  }
+
+  var all: ProofOnly<List<Beneath>> = proof_only([])
+  var beneath = Beneath.new(code.size)
+  for newer in 0..duty_count {
+    beneath = try explore(code, setups, positions[newer], allowed, newer, beneath)
+    all = proof_only(all + [beneath])
+  }
+
+  all
+}
+
+// `own` has the positions of `newer`'s setups, and `spare` is only there for its memory.
+fn explore(
+  code: [Instruction],
+  setups: [Setup],
+  own: [Size],
+  allowed: Set<Overtaking>,
   newer: DutyId,
+  take spare: Beneath,
 ) -> Beneath? {
   claim if result is some(beneath) { is_ordered(code, setups, allowed, newer, beneath) }
 
-  nothing = Beneath { sets: [Set()], set_at: List.filled(code.size, [0; 2]) }
-  var search = Search { found: nothing, waiting: [] }
-  for index, setup in setups {
-    invariant starts_at(setups[..index], newer, search.found)
+  var search = Search { found: spare.emptied(), waiting: [] }
+  for index, position in own {
+    invariant every earlier in own[..index] { starts_at([setups[earlier]], newer, search.found) }
     invariant every each: Place {
       every older: DutyId {
         if search.found.has(each, older) { search.waiting.has(each) }
       }
     }
 
-    if setup.duty != newer { continue }
+    setup = setups[position]
     id = search.add_set(Set.of(setup.owed))
     if not search.visit(Place { at: setup.at + 1, has_failed: false }, id) { return none }
   }
@@ -202,7 +249,7 @@ fn Search.visit(edit self, place: Place, id: SetId) -> Bool {
     @add_set(@found.sets[known].union(@found.sets[id]))
   }
 
-  @found.set_at[place.at][Int(place.has_failed)] = merged
+  @found.set_at[place.at][Int(place.has_failed)] = @found.dropped + merged
   @waiting.push(place)
   true
 }

@@ -1,18 +1,24 @@
-// Checks a finished sequence. For each duty it follows every path, with each command succeeding and
-// failing, and finds whether a cleanup can be missed, repeated or attempted without a setup. It
-// also runs the checks of failures and of order. All that it takes on trust is which duties may
-// overtake, and which commands are in a try block.
+// Checks a finished sequence. For each batch of duties it follows every path, with each command
+// succeeding and failing, and finds whether a cleanup can be missed, repeated or attempted without
+// a setup. It also runs the checks of failures and of order. All that it takes on trust is which
+// duties may overtake, and which commands are in a try block.
+import arrays
 import ./failures { every_fatal_failure_winds_down }
+import ./lanes { Lanes, width }
 import ./ordering { Beneath, Place, Setup, is_ordered }
 import ./script { DutyId }
 import ./sequence { Instruction, Overtaking, Sequence, Target, Way }
+import ./worklist { Worklist }
 
 // Where a run is, whether it owes one duty's cleanup, and whether that duty's `owed` flag is set.
 // Any other flag is taken to go both ways.
 pub data State { at: Target, is_owed: Bool, is_flagged: Bool }
 
-// A set of states, with four cases for each instruction.
-pub data States { cases: List<[Bool; 4]> }
+// A set of states for each duty of a batch, which has `first` in lane 0, and so on.
+pub data States { first: Size, cases: List<Cases> }
+
+// The lanes whose duties can be in each of the four states that an instruction has.
+pub type Cases = [Lanes; 4]
 
 pub type Verified {
   pub readonly sequence: Sequence,
@@ -32,7 +38,7 @@ pub type Verified {
   }
 
 pub spec fn Verified.can_reach(self, duty: DutyId, state: State) -> Bool {
-  0 <= duty < @reached.size and @reached[duty].has(state)
+  0 <= duty < @reached.size and @reached[duty].has(duty, state)
 }
 
 pub spec fn Verified.may_be_beneath(self, older: DutyId, newer: DutyId, place: Place) -> Bool {
@@ -51,29 +57,29 @@ pub spec fn lists_setups(code: [Instruction], setups: [Setup]) -> Bool {
 // Each setup that can run while this duty is owed says so.
 pub spec fn notes_debts(setups: [Setup], duty: DutyId, states: States) -> Bool {
   every setup in setups {
-    if states.may_owe(setup.at) { setup.owed.has(duty) }
+    if states.may_owe(duty, setup.at) { setup.owed.has(duty) }
   }
 }
 
 // Every run starts in these states, stays in them, and does nothing wrong there.
 pub spec fn is_safe(code: [Instruction], duty: DutyId, states: States) -> Bool {
-  states.has(State { at: 0, is_owed: false, is_flagged: false })
-    and states.has(State { at: 0, is_owed: false, is_flagged: true })
+  states.has(duty, State { at: 0, is_owed: false, is_flagged: false })
+    and states.has(duty, State { at: 0, is_owed: false, is_flagged: true })
     and every state: State {
-      if states.has(state) { is_safe_at(code, duty, states, state) }
+      if states.has(duty, state) { is_safe_at(code, duty, states, state) }
     }
 }
 
 pub spec fn is_safe_at(code: [Instruction], duty: DutyId, states: States, state: State) -> Bool {
   0 <= state.at < code.size
     and is_allowed(code[state.at], duty, state)
-    and leads_into(states, after(code[state.at], duty, state, :straight_on))
-    and leads_into(states, after(code[state.at], duty, state, :branching))
-    and leads_into(states, after(code[state.at], duty, state, :failing))
+    and leads_into(states, duty, after(code[state.at], duty, state, :straight_on))
+    and leads_into(states, duty, after(code[state.at], duty, state, :branching))
+    and leads_into(states, duty, after(code[state.at], duty, state, :failing))
 }
 
-pub spec fn leads_into(states: States, next: State?) -> Bool {
-  if next is some(state) { states.has(state) } else { true }
+pub spec fn leads_into(states: States, duty: DutyId, next: State?) -> Bool {
+  if next is some(state) { states.has(duty, state) } else { true }
 }
 
 // Returns none if some run of the sequence breaks a promise, or leaves the sequence.
@@ -86,18 +92,17 @@ pub fn verify(take sequence: Sequence, take overtakings: Set<Overtaking>) -> Ver
 
   var setups = find_setups(sequence.instructions)
   var reached: ProofOnly<List<States>> = proof_only([])
-  for duty in 0..sequence.duties.size {
-    states = try explore(sequence.instructions, duty)
-    note_debts(edit setups, duty, states)
-    reached = proof_only(reached + [states])
+  var first = 0
+  while first < sequence.duties.size {
+    end = min(first + width, sequence.duties.size)
+    states = try explore(sequence.instructions, first)
+    note_debts(edit setups, states)
+    for _ in first..end { reached = proof_only(reached + [states]) }
+    first = end
   }
 
-  var beneath: ProofOnly<List<Beneath>> = proof_only([])
-  for newer in 0..sequence.duties.size {
-    found = try ordering.explore(sequence.instructions, setups, overtakings, newer)
-    beneath = proof_only(beneath + [found])
-  }
-
+  beneath =
+    try ordering.explore_all(sequence.instructions, setups, overtakings, sequence.duties.size)
   Verified { sequence, overtakings, reached, setups: proof_only(setups), beneath }
 }
 
@@ -112,70 +117,122 @@ fn find_setups(code: [Instruction]) -> List<Setup> {
   setups
 }
 
-fn note_debts(edit setups: List<Setup>, duty: DutyId, states: States) {
+fn note_debts(edit setups: List<Setup>, states: States) {
   for edit setup in setups {
-    if states.may_owe(setup.at) { setup.owed.push(duty) }
+    lanes = owing(states.cases[setup.at])
+    if lanes.is_empty() { continue }
+    for lane in 0..width {
+      if lanes.has(lane) { setup.owed.push(states.first + lane) }
+    }
   }
 }
 
-fn explore(code: [Instruction], duty: DutyId) -> States? {
-  claim if result is some(states) { is_safe(code, duty, states) }
+// Follows the batch of duties that starts with `first`.
+fn explore(code: [Instruction], first: Size) -> States? {
+  claim if result is some(states) {
+    states.first == first and every duty in first..first + width { is_safe(code, duty, states) }
+  }
 
-  var search = Search { found: States { cases: List.filled(code.size, [false; 4]) }, waiting: [] }
-  if not search.visit(State { at: 0, is_owed: false, is_flagged: false }) { return none }
-  if not search.visit(State { at: 0, is_owed: false, is_flagged: true }) { return none }
+  found = States { first, cases: List.filled(code.size, [Lanes.empty(); 4]) }
+  var search = Search { found, waiting: Worklist.new() }
+  if not search.visit(0, [Lanes.full(), Lanes.full(), Lanes.empty(), Lanes.empty()]) { return none }
 
-  while search.waiting.pop() is some(state) {
-    invariant every each: State {
-      if search.found.has(each) {
-        search.waiting.has(each) or is_safe_at(code, duty, search.found, each)
-      }
+  while search.waiting.pop() is some(at) {
+    instruction = code[at]
+    var cases = search.found.cases[at]
+    if subject(instruction) is some(duty) and first <= duty < first + width {
+      if not search.follow_subject(instruction, at, duty, cases) { return none }
+      cases = arrays.map(cases, lanes => lanes.without(Lanes.only(duty - first)))
     }
 
-    instruction = code[state.at]
-    if not is_allowed(instruction, duty, state) { return none }
-    if not search.visit(after(instruction, duty, state, :straight_on)) { return none }
-    if not search.visit(after(instruction, duty, state, :branching)) { return none }
-    if not search.visit(after(instruction, duty, state, :failing)) { return none }
+    if not search.follow_others(instruction, at, cases) { return none }
   }
 
   search.found
 }
 
-type Search { found: States, waiting: List<State> }
-
-// Returns false if the state is outside the sequence.
-fn Search.visit(edit self, next: State?) -> Bool {
-  claim if result { leads_into(@found, next) }
-  claim every each: State {
-    if (old @found).has(each) { @found.has(each) }
+// Returns the one duty whose state the instruction can change or depend on, unless it's a stop.
+fn subject(instruction: Instruction) -> DutyId? {
+  match instruction {
+    :set_up(duty, _, _) | :clean_up(duty, _) => duty
+    :write(:owed(duty), _) | :jump_unless(:owed(duty), _) => duty
+    else => none
   }
+}
 
-  claim every each: State {
-    if (old @waiting).has(each) { @waiting.has(each) }
-  }
+type Search { found: States, waiting: Worklist }
 
-  claim every each: State {
-    if @found.has(each) { (old @found).has(each) or @waiting.has(each) }
-  }
-
-  state = next else return true
-  if not 0 <= state.at < @found.cases.size { return false }
-  if not @found.has(state) {
-    @found.cases[state.at][state.case()] = true
-    @waiting.push(state)
+fn Search.follow_subject(
+  edit self,
+  instruction: Instruction,
+  at: Target,
+  duty: DutyId,
+  cases: Cases,
+) -> Bool {
+  for case, lanes in cases {
+    if not lanes.has(duty - @found.first) { continue }
+    state = State { at, is_owed: case >= 2, is_flagged: case % 2 == 1 }
+    if not is_allowed(instruction, duty, state) { return false }
+    if not @visit_state(duty, after(instruction, duty, state, :straight_on)) { return false }
+    if not @visit_state(duty, after(instruction, duty, state, :branching)) { return false }
+    if not @visit_state(duty, after(instruction, duty, state, :failing)) { return false }
   }
 
   true
 }
 
-pub fn States.has(self, state: State) -> Bool {
-  0 <= state.at < @cases.size and @cases[state.at][state.case()]
+fn Search.visit_state(edit self, duty: DutyId, next: State?) -> Bool {
+  state = next else return true
+  var cases = [Lanes.empty(); 4]
+  cases[state.case()] = Lanes.only(duty - @found.first)
+  @visit(state.at, cases)
 }
 
-pub fn States.may_owe(self, at: Target) -> Bool {
-  @has(State { at, is_owed: true, is_flagged: false })
-    or @has(State { at, is_owed: true, is_flagged: true })
+// The other duties go every way that the instruction can, and stay as they are.
+inline fn Search.follow_others(
+  edit self,
+  instruction: Instruction,
+  at: Target,
+  cases: Cases,
+) -> Bool {
+  match instruction {
+    :run(_, to) | :set_up(_, _, to) | :clean_up(_, to) | :jump_unless(_, to) =>
+      @visit(at + 1, cases) and @visit(to, cases)
+    :ask(_, on_no, on_failure) =>
+      @visit(at + 1, cases) and @visit(on_no, cases) and @visit(on_failure, cases)
+    :write(_, _) => @visit(at + 1, cases)
+    :jump(to) => @visit(to, cases)
+    :stop(_) => owing(cases).is_empty()
+  }
+}
+
+// Returns false if the place is outside the sequence.
+inline fn Search.visit(edit self, at: Target, cases: Cases) -> Bool {
+  if not 0 <= at < @found.cases.size { return false }
+  known = @found.cases[at]
+  merged = [
+    known[0].union(cases[0]),
+    known[1].union(cases[1]),
+    known[2].union(cases[2]),
+    known[3].union(cases[3]),
+  ]
+  if merged != known {
+    @found.cases[at] = merged
+    @waiting.add(at)
+  }
+
+  true
+}
+
+fn owing(cases: Cases) -> Lanes { cases[2].union(cases[3]) }
+
+pub spec fn States.has(self, duty: DutyId, state: State) -> Bool {
+  0 <= state.at < @cases.size and @cases[state.at][state.case()].holds(duty - @first)
+}
+
+pub spec fn States.may_owe(self, duty: DutyId, at: Target) -> Bool {
+  @has(duty, State { at, is_owed: true, is_flagged: false })
+    or @has(duty, State { at, is_owed: true, is_flagged: true })
 }
 
 fn State.case(self) -> Int {

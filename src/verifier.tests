@@ -3,9 +3,26 @@ import ./script { Command, Duty }
 const on = Box.of(Command { text: "ON", line: 1 })
 const wanted = Box.of(Command { text: "WANTED", line: 1 })
 
+// The instructions are about duty 0, and should get the same verdict in any lane of any batch.
 fn passes(instructions: [Instruction]) -> Bool {
-  verify(Sequence { duties: [Duty { name: "lamp", cleanup: "OFF" }], instructions }, Set())
-    is not none
+  verdicts = [0, 1, 63, 64, 130].map(last => {
+    duties = List.filled_by(last + 1, duty => Duty { name: "lamp", cleanup: "OFF {duty}" })
+    renumbered = instructions.map(instruction => about(last, instruction))
+    verify(Sequence { duties, instructions: renumbered }, Set()) is not none
+  })
+
+  expect verdicts.all(verdict => verdict == verdicts[0])
+  verdicts[0]
+}
+
+fn about(duty: DutyId, instruction: Instruction) -> Instruction {
+  match instruction {
+    :set_up(_, command, to) => :set_up(duty, command, to)
+    :clean_up(_, to) => :clean_up(duty, to)
+    :write(:owed(_), is_set) => :write(:owed(duty), is_set)
+    :jump_unless(:owed(_), to) => :jump_unless(:owed(duty), to)
+    else => instruction
+  }
 }
 
 const sound: List<Instruction> = [
