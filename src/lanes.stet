@@ -8,6 +8,8 @@ pub type Lanes { bits: u64 }
 pub spec fn Lanes.holds(self, lane: Int) -> Bool {
   opaque
 
+  claim if result { 0 <= lane < width }
+
   has_bit(@bits, lane)
 }
 

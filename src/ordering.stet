@@ -121,6 +121,11 @@ pub fn explore_all(
 
   var positions = List.filled(duty_count, List<Size>())
   for position, setup in setups {
+    invariant positions.size == duty_count
+    invariant every earlier in 0..position {
+      if 0 <= setups[earlier].duty < duty_count { positions[setups[earlier].duty].has(earlier) }
+    }
+
     if edit positions.get(setup.duty) is some(own) { own.push(position) }
   }
 
@@ -143,11 +148,19 @@ fn explore(
   newer: DutyId,
   take spare: Beneath,
 ) -> Beneath? {
+  proved require every position, setup in setups { setup.duty != newer or own.has(position) }
   claim if result is some(beneath) { is_ordered(code, setups, allowed, newer, beneath) }
 
   var search = Search { found: spare.emptied(), waiting: [] }
   for index, position in own {
-    invariant every earlier in own[..index] { starts_at([setups[earlier]], newer, search.found) }
+    invariant every earlier in own[..index] {
+      0 <= earlier < setups.size and every older: DutyId {
+        if setups[earlier].owed.has(older) {
+          search.found.has(Place { at: setups[earlier].at + 1, has_failed: false }, older)
+        }
+      }
+    }
+
     invariant every each: Place {
       every older: DutyId {
         if search.found.has(each, older) { search.waiting.has(each) }

@@ -2,7 +2,6 @@
 // succeeding and failing, and finds whether a cleanup can be missed, repeated or attempted without
 // a setup. It also runs the checks of failures and of order. All that it takes on trust is which
 // duties may overtake, and which commands are in a try block.
-import arrays
 import ./failures { every_fatal_failure_winds_down }
 import ./lanes { Lanes, width }
 import ./ordering { Beneath, Place, Setup, is_ordered }
@@ -94,6 +93,11 @@ pub fn verify(take sequence: Sequence, take overtakings: Set<Overtaking>) -> Ver
   var reached: ProofOnly<List<States>> = proof_only([])
   var first = 0
   while first < sequence.duties.size {
+    invariant reached.size == first and first <= sequence.duties.size
+    invariant lists_setups(sequence.instructions, setups)
+    invariant every duty, states in reached { is_safe(sequence.instructions, duty, states) }
+    invariant every duty, states in reached { notes_debts(setups, duty, states) }
+
     end = min(first + width, sequence.duties.size)
     states = try explore(sequence.instructions, first)
     note_debts(edit setups, states)
@@ -118,12 +122,35 @@ fn find_setups(code: [Instruction]) -> List<Setup> {
 }
 
 fn note_debts(edit setups: List<Setup>, states: States) {
-  for edit setup in setups {
-    lanes = owing(states.cases[setup.at])
-    if lanes.is_empty() { continue }
-    for lane in 0..width {
-      if lanes.has(lane) { setup.owed.push(states.first + lane) }
+  claim setups.size == (old setups).size
+  claim every index, setup in setups {
+    setup.at == (old setups)[index].at
+      and setup.duty == (old setups)[index].duty
+      and every duty: DutyId {
+        if (old setups)[index].owed.has(duty) or states.may_owe(duty, setup.at) {
+          setup.owed.has(duty)
+        }
+      }
+  }
+
+  for edit setup in setups { note_debts_at(edit setup.owed, states, setup.at) }
+}
+
+fn note_debts_at(edit owed: List<DutyId>, states: States, at: Target) {
+  claim every duty: DutyId {
+    if (old owed).has(duty) or states.may_owe(duty, at) { owed.has(duty) }
+  }
+
+  lanes = owing(states.cases[at])
+  if lanes.is_empty() { return }
+  for lane in 0..width {
+    invariant every duty: DutyId {
+      if (old owed).has(duty) or duty < states.first + lane and lanes.holds(duty - states.first) {
+        owed.has(duty)
+      }
     }
+
+    if lanes.has(lane) { owed.push(states.first + lane) }
   }
 }
 
@@ -138,17 +165,70 @@ fn explore(code: [Instruction], first: Size) -> States? {
   if not search.visit(0, [Lanes.full(), Lanes.full(), Lanes.empty(), Lanes.empty()]) { return none }
 
   while search.waiting.pop() is some(at) {
-    instruction = code[at]
-    var cases = search.found.cases[at]
-    if subject(instruction) is some(duty) and first <= duty < first + width {
-      if not search.follow_subject(instruction, at, duty, cases) { return none }
-      cases = arrays.map(cases, lanes => lanes.without(Lanes.only(duty - first)))
+    invariant search.found.first == first and search.found.cases.size == code.size
+    invariant every duty in first..first + width {
+      search.found.has(duty, State { at: 0, is_owed: false, is_flagged: false })
+        and search.found.has(duty, State { at: 0, is_owed: false, is_flagged: true })
     }
 
-    if not search.follow_others(instruction, at, cases) { return none }
+    invariant every duty: DutyId {
+      every state: State {
+        if search.found.has(duty, state) {
+          search.waiting.has(state.at) or is_safe_at(code, duty, search.found, state)
+        }
+      }
+    }
+
+    if not search.follow(code, at) { return none }
   }
 
   search.found
+}
+
+type Search { found: States, waiting: Worklist }
+
+// Nothing is forgotten, and each instruction that has gained a state is waiting for another look.
+spec fn Search.grew_from(self, earlier: Search) -> Bool {
+  @found.first == earlier.found.first
+    and @found.cases.size == earlier.found.cases.size
+    and (every at: Target {
+      if earlier.waiting.has(at) { @waiting.has(at) }
+    })
+    and every duty: DutyId {
+      every state: State {
+        if earlier.found.has(duty, state) {
+          @found.has(duty, state)
+        } else {
+          not @found.has(duty, state) or @waiting.has(state.at)
+        }
+      }
+    }
+}
+
+// Takes each state that's been found at an instruction one step on. Returns false if one is unsafe.
+inline fn Search.follow(edit self, code: [Instruction], at: Target) -> Bool {
+  claim @grew_from(old self)
+  claim every duty: DutyId {
+    every state: State {
+      if result and state.at == at and (old @found).has(duty, state) {
+        is_safe_at(code, duty, @found, state)
+      }
+    }
+  }
+
+  var cases = @found.cases[at]
+  if subject(code[at]) is some(duty) and @found.first <= duty < @found.first + width {
+    if not @follow_subject(code, at, duty, cases) { return false }
+    own = Lanes.only(duty - @found.first)
+    cases = [
+      cases[0].without(own),
+      cases[1].without(own),
+      cases[2].without(own),
+      cases[3].without(own),
+    ]
+  }
+
+  @follow_others(code, at, cases)
 }
 
 // Returns the one duty whose state the instruction can change or depend on, unless it's a stop.
@@ -160,16 +240,29 @@ fn subject(instruction: Instruction) -> DutyId? {
   }
 }
 
-type Search { found: States, waiting: Worklist }
-
 fn Search.follow_subject(
   edit self,
-  instruction: Instruction,
+  code: [Instruction],
   at: Target,
   duty: DutyId,
   cases: Cases,
 ) -> Bool {
+  claim @grew_from(old self)
+  claim every state: State {
+    if result and state.at == at and cases[state.case()].holds(duty - @found.first) {
+      is_safe_at(code, duty, @found, state)
+    }
+  }
+
+  instruction = code[at]
   for case, lanes in cases {
+    invariant @grew_from(old self)
+    invariant every each: State {
+      if each.at == at and each.case() < case and cases[each.case()].holds(duty - @found.first) {
+        is_safe_at(code, duty, @found, each)
+      }
+    }
+
     if not lanes.has(duty - @found.first) { continue }
     state = State { at, is_owed: case >= 2, is_flagged: case % 2 == 1 }
     if not is_allowed(instruction, duty, state) { return false }
@@ -182,6 +275,9 @@ fn Search.follow_subject(
 }
 
 fn Search.visit_state(edit self, duty: DutyId, next: State?) -> Bool {
+  claim @grew_from(old self)
+  claim if result and @found.first <= duty < @found.first + width { leads_into(@found, duty, next) }
+
   state = next else return true
   var cases = [Lanes.empty(); 4]
   cases[state.case()] = Lanes.only(duty - @found.first)
@@ -189,13 +285,20 @@ fn Search.visit_state(edit self, duty: DutyId, next: State?) -> Bool {
 }
 
 // The other duties go every way that the instruction can, and stay as they are.
-inline fn Search.follow_others(
-  edit self,
-  instruction: Instruction,
-  at: Target,
-  cases: Cases,
-) -> Bool {
-  match instruction {
+inline fn Search.follow_others(edit self, code: [Instruction], at: Target, cases: Cases) -> Bool {
+  claim @grew_from(old self)
+  claim every duty: DutyId {
+    every state: State {
+      if result
+          and state.at == at
+          and cases[state.case()].holds(duty - @found.first)
+          and subject(code[at]) != duty {
+        is_safe_at(code, duty, @found, state)
+      }
+    }
+  }
+
+  match code[at] {
     :run(_, to) | :set_up(_, _, to) | :clean_up(_, to) | :jump_unless(_, to) =>
       @visit(at + 1, cases) and @visit(to, cases)
     :ask(_, on_no, on_failure) =>
@@ -208,6 +311,15 @@ inline fn Search.follow_others(
 
 // Returns false if the place is outside the sequence.
 inline fn Search.visit(edit self, at: Target, cases: Cases) -> Bool {
+  claim @grew_from(old self)
+  claim every duty: DutyId {
+    every state: State {
+      if result and state.at == at and cases[state.case()].holds(duty - @found.first) {
+        @found.has(duty, state)
+      }
+    }
+  }
+
   if not 0 <= at < @found.cases.size { return false }
   known = @found.cases[at]
   merged = [
