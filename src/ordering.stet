@@ -121,7 +121,6 @@ pub fn explore_all(
 
   var positions = List.filled(duty_count, List<Size>())
   for position, setup in setups {
-    invariant positions.size == duty_count
     invariant every earlier in 0..position {
       if 0 <= setups[earlier].duty < duty_count { positions[setups[earlier].duty].has(earlier) }
     }
@@ -161,6 +160,7 @@ fn explore(
       }
     }
 
+    // All that's been found is still waiting, which is how the next loop's invariant starts out.
     invariant every each: Place {
       every older: DutyId {
         if search.found.has(each, older) { search.waiting.has(each) }

@@ -94,7 +94,6 @@ pub fn verify(take sequence: Sequence, take overtakings: Set<Overtaking>) -> Ver
   var first = 0
   while first < sequence.duties.size {
     invariant reached.size == first and first <= sequence.duties.size
-    invariant lists_setups(sequence.instructions, setups)
     invariant every duty, states in reached { is_safe(sequence.instructions, duty, states) }
     invariant every duty, states in reached { notes_debts(setups, duty, states) }
 
@@ -165,7 +164,6 @@ fn explore(code: [Instruction], first: Size) -> States? {
   if not search.visit(0, [Lanes.full(), Lanes.full(), Lanes.empty(), Lanes.empty()]) { return none }
 
   while search.waiting.pop() is some(at) {
-    invariant search.found.first == first and search.found.cases.size == code.size
     invariant every duty in first..first + width {
       search.found.has(duty, State { at: 0, is_owed: false, is_flagged: false })
         and search.found.has(duty, State { at: 0, is_owed: false, is_flagged: true })
@@ -256,7 +254,6 @@ fn Search.follow_subject(
 
   instruction = code[at]
   for case, lanes in cases {
-    invariant @grew_from(old self)
     invariant every each: State {
       if each.at == at and each.case() < case and cases[each.case()].holds(duty - @found.first) {
         is_safe_at(code, duty, @found, each)
