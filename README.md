@@ -247,16 +247,18 @@ src/flags.tests):
 
 ## Speed
 
-A script of 100,000 lines compiles in about a second. It takes longer with more names, since the
-check follows each one through the whole sequence. 5,000 different ones take 5 to 15 seconds,
-whether they're open in turn or all at once.
+A script of 100,000 lines compiles in about a second, even with 20,000 different names or cleanup
+commands that are open in turn. If each of those needs flags, it takes two to four. The check
+follows them through the whole sequence, 64 at a time, so four times as many lines and cleanups take
+about 15 seconds. 5,000 that are open all at once take two or three.
 
 Handing many open duties out of order makes the sequence itself long, as each step then needs its
 own path for failures. Closing 300 early, oldest first and each under an `if`, gives 95,000 lines in
-about a second. Closing 1,000 that way gives a million lines, and takes about a minute.
+about a second. Closing 1,000 that way gives a million lines, and takes over half a minute.
 
 The same goes for a try block that hands many of its setups outward, between others that it keeps.
-600 setups with every other one handed out give 140,000 lines, in about half a minute. If it keeps
-them all or hands them all out, 2,400 take about a second.
+600 setups with every other one handed out give 140,000 lines, in under a minute. If it keeps
+them all, or hands each out as soon as it's set up, 2,400 take about a second. If it sets them all
+up first, and then sends a command before each `hand`, 200 take about 15 seconds.
 
 src/compiler.stet lists the passes. NOTES.md has the rules, and says what's refused.
