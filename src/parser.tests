@@ -115,6 +115,7 @@ fn tokens_of(line: Str) -> List<Text> {
 }
 
 test "wherever a statement breaks off, it's refused at the line of its last part" (seed: u32) {
+  set_time_limit(120s)
   var rng = random.new(seed), text = ""
   gaps: List<Text> = [" ", "\n", "\n\n  # A comment.\n"]
   for line in samples.make_up(seed).source().lines() {
