@@ -111,6 +111,14 @@ test "a refusal for order doesn't blame a duty that every path set up last" {
     == "1: paths that meet have set these up in different orders: a, b"
 }
 
+test "a refusal for order is at the first of the rival setups that can still be waiting" {
+  holders: List<Text> = [each("inner", "script"), each("inner", "script"), each("inner", "script")]
+  first = holders.find("script") else return
+  rivals = holders.map(holder => when("{a} hand a to {holder}")).join(" else\n")
+  expect owed_here("block inner \{ {rivals} }\n{b} {when("{close_a} {keep_a}")}")
+    == "{first + 1}: paths that meet have set these up in different orders: a, b"
+}
+
 // Whether these names have one order that agrees with the order of setups on each of the paths.
 fn have_one_order(names: [Text], paths: [List<Text>]) -> Bool {
   names.is_empty() or names.any(first => {
