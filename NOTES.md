@@ -48,8 +48,9 @@ None.
   The message gives the line of a setup that some path really leaves waiting there.
 - Paths that meet are refused if no one order of setups fits what they may still owe, as with a, b
   on one and b, a on another, or with a, b and b, c and c, a on three. The message names only duties
-  that the conflict needs. That rules out restarting a lamp under an `if` while a newer shutter is
-  open. Different names on each path get around it, at the cost of flags.
+  that the conflict needs, and is at a setup that can still be waiting there. The rule forbids
+  restarting a lamp under an `if` while a newer shutter is open. Different names on each path get
+  around it, at the cost of flags.
 - Once a path has owed two duties together, their order counts for as long as each may be owed on
   some path. So a script can be refused although no path still owes the two in that order.
 - A statement that can never run is refused, and so is a block that has the name of one around it.

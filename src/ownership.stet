@@ -39,7 +39,7 @@ pub fn analyze(flow: Flow) -> List<Debts?> {
       for next in successors(step) {
         // A setup that fails adds no debt.
         debts = if step is :set_up(_, _, _, _, caught) and caught == next { before } else { after }
-        merged = if owed[next] is some(known) { merge(known, debts, flow.duties) } else { debts }
+        merged = if owed[next] is some(known) { merge(known, debts, flow, next) } else { debts }
         if owed[next] != merged {
           owed[next] = merged
           is_stale[next] = true
@@ -134,7 +134,7 @@ pub fn after_leaving(debts: [Frozen<Debt>], level: Level) -> Debts {
 }
 
 // Returns what's owed where two paths meet.
-fn merge(left: Debts, right: Debts, duties: [Duty]) -> Debts {
+fn merge(left: Debts, right: Debts, flow: Flow, at: StepId) -> Debts {
   if left == right { return left }
 
   var unmatched = Map.of(right, debt => (debt.duty, debt)), merged = Debts()
@@ -146,7 +146,7 @@ fn merge(left: Debts, right: Debts, duties: [Duty]) -> Debts {
   }
 
   (ordered, stuck) = oldest_first(merged + unmatched.values().map(on_one_path))
-  if not stuck.is_empty() { fail no_order(stuck, duties) }
+  if not stuck.is_empty() { fail no_order(stuck, flow, at) }
   ordered
 }
 
@@ -166,16 +166,16 @@ fn oldest_first(debts: Debts) -> (Debts, Debts) {
 fn duties_of(debts: Debts) -> BitSet { BitSet.of(debts.map(debt => Size(debt.duty))) }
 
 // A debt isn't to blame if the others still have no order without it.
-fn no_order(stuck: Debts, duties: [Duty]) -> Mistake {
+fn no_order(stuck: Debts, flow: Flow, at: StepId) -> Mistake {
   var blamed = stuck
   for _, spared in reverse stuck {
     (_, still_stuck) = oldest_first(blamed.filter(debt => debt.duty != spared.duty))
     if not still_stuck.is_empty() { blamed = still_stuck }
   }
 
-  names = blamed.map(debt => duties[debt.duty].name).join(", ")
+  names = blamed.map(debt => flow.duties[debt.duty].name).join(", ")
   message = "paths that meet have set these up in different orders: {names}"
-  Mistake { line: blamed[0].line, message }
+  Mistake { line: line_left_waiting(flow, blamed[0].value, at), message }
 }
 
 fn on_both_paths(a: Debt, b: Debt) -> Frozen<Debt> {
@@ -200,8 +200,8 @@ fn on_one_path(debt: Frozen<Debt>) -> Frozen<Debt> {
 fn check_name_is_free(flow: Flow, id: StepId, debts: Debts) {
   :set_up(duty, _, command, _, _) = flow.steps[id] else return
   name = flow.duties[duty].name
-  if debts.any(debt => flow.duties[debt.duty].name == name) {
-    earlier = line_left_waiting(flow, name, id)
+  if debts.first_where(debt => flow.duties[debt.duty].name == name) is some(debt) {
+    earlier = line_left_waiting(flow, debt.value, id)
     message = "{name} may still be waiting for its cleanup, from line {earlier}"
     fail Mistake { line: command.line, message }
   }
@@ -210,12 +210,15 @@ fn check_name_is_free(flow: Flow, id: StepId, debts: Debts) {
 // One setup, on one path.
 data Waiting { at: StepId, holder: Level, line: Int }
 
-// Returns the first line whose setup of this name some path leaves waiting at `goal`. A Debt can't
-// tell, since it mixes setups that different blocks hold.
-fn line_left_waiting(flow: Flow, name: Str, goal: StepId) -> Int {
+// Returns the first line, from the debt's own on, whose setup some path leaves waiting at `goal`.
+// The debt can't tell, since it mixes setups that different blocks hold.
+fn line_left_waiting(flow: Flow, debt: Debt, goal: StepId) -> Int {
+  name = flow.duties[debt.duty].name
   var pending = List<Waiting>()
   for step in flow.steps {
-    if step is :set_up(duty, holder, command, next, _) and flow.duties[duty].name == name {
+    if step is :set_up(duty, holder, command, next, _)
+        and duty == debt.duty
+        and command.line >= debt.line {
       pending.push(Waiting { at: next, holder, line: command.line })
     }
   }
