@@ -73,7 +73,7 @@ pub fn overtakings(flow: Flow, owed: [Debts?]) -> Set<Overtaking> {
   found
 }
 
-fn successors(step: Step) -> List<StepId> {
+inline fn successors(step: Step) -> List<StepId> {
   match step {
     :run(_, next, some(caught)) | :set_up(_, _, _, next, some(caught)) => [next, caught]
     :run(_, next, none) | :set_up(_, _, _, next, none) => [next]

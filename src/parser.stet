@@ -313,7 +313,7 @@ fn cant_hold(c: Char) -> Text {
 }
 
 // The scanner's own eat_keyword only knows ASCII, so it would find `do` in `doña`.
-fn Parser.eat_keyword(edit self, keyword: Str) -> Bool {
+inline fn Parser.eat_keyword(edit self, keyword: Str) -> Bool {
   var ahead = @input
   if not ahead.eat_token(keyword) or ahead.peek() is some(next) and is_name_char(next) {
     return false
@@ -323,7 +323,7 @@ fn Parser.eat_keyword(edit self, keyword: Str) -> Bool {
   true
 }
 
-fn Parser.eat_token(edit self, token: Str) -> Bool {
+inline fn Parser.eat_token(edit self, token: Str) -> Bool {
   var ahead = @input
   if not ahead.eat_token(token) { return false }
   @input = ahead
