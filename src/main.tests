@@ -695,3 +695,257 @@ test "a setup that's refused is told of the one that's really still waiting" wit
     """
   expect_refusal(script, "11: lamp may still be waiting for its cleanup, from line 6")
 }
+
+fn expect_sequence(script: Str, stdout: Str) {
+  with_tool(() => {
+    expect run_command("compile -", input: script) == CommandResult { stdout }
+  })
+}
+
+test "leaving an outer loop by name cleans up both passes" with scenarios {
+  script = """
+    setup dome "DOME OPEN" cleanup "DOME CLOSE"
+    while "MORE TARGETS" as target \{
+      setup guider "GUIDER ON" cleanup "GUIDER OFF"
+      while "MORE FILTERS" \{
+        setup shutter "SHUTTER OPEN" cleanup "SHUTTER CLOSE"
+        if "TOO LOW" \{
+          continue target
+        } else if "DAWN" \{
+          break target
+        } else \{
+          do "EXPOSE"
+        }
+      }
+    }
+    do "PARK"
+    """
+  expect_sequence(script, """
+      send "DOME OPEN" on-fail failed                           # line 1, sets up dome
+    line_2:
+      ask "MORE TARGETS" on-no line_15 on-fail cleanup_dome     # line 2
+      send "GUIDER ON" on-fail cleanup_dome                     # line 3, sets up guider
+    line_4:
+      ask "MORE FILTERS" on-no cleanup_guider on-fail cleanup_guider.2  # line 4
+      send "SHUTTER OPEN" on-fail cleanup_guider.2              # line 5, sets up shutter
+      ask "TOO LOW" on-no line_8 on-fail cleanup_shutter        # line 6
+      send "SHUTTER CLOSE" on-fail cleanup_guider.2             # cleans up shutter
+      jump cleanup_guider
+    line_8:
+      ask "DAWN" on-no line_11 on-fail cleanup_shutter          # line 8
+      send "SHUTTER CLOSE" on-fail cleanup_guider.2             # cleans up shutter
+      send "GUIDER OFF" on-fail cleanup_dome                    # cleans up guider
+      jump line_15
+    line_11:
+      send "EXPOSE" on-fail cleanup_shutter                     # line 11
+      send "SHUTTER CLOSE" on-fail cleanup_guider.2             # cleans up shutter
+      jump line_4
+    cleanup_guider:
+      send "GUIDER OFF" on-fail cleanup_dome                    # cleans up guider
+      jump line_2
+    line_15:
+      send "PARK" on-fail cleanup_dome                          # line 15
+      send "DOME CLOSE" on-fail failed                          # cleans up dome
+      stop ok
+    cleanup_shutter:
+      send "SHUTTER CLOSE"                                      # cleans up shutter
+    cleanup_guider.2:
+      send "GUIDER OFF"                                         # cleans up guider
+    cleanup_dome:
+      send "DOME CLOSE"                                         # cleans up dome
+    failed:
+      stop failed
+
+    """)
+}
+
+test "a retry shares its cleanup with the loop that its try block starts with" with scenarios {
+  script = """
+    try \{
+      while "MORE FLATS" \{
+        setup lamp "LAMP ON" cleanup "LAMP OFF"
+      }
+    } recover \{
+      setup lamp "LAMP ON" cleanup "LAMP OFF"
+      retry if "AGAIN"
+      return
+    }
+    do "PARK"
+    """
+  expect_sequence(script, """
+    line_2:
+      ask "MORE FLATS" on-no line_10 on-fail line_6             # line 2
+      send "LAMP ON" on-fail line_6                             # line 3, sets up lamp
+      jump cleanup_lamp
+    line_6:
+      send "LAMP ON" on-fail failed                             # line 6, sets up lamp
+      ask "AGAIN" on-no cleanup_lamp.2 on-fail cleanup_lamp.3   # line 7
+    cleanup_lamp:
+      send "LAMP OFF" on-fail failed                            # cleans up lamp
+      jump line_2
+    cleanup_lamp.2:
+      send "LAMP OFF" on-fail failed                            # cleans up lamp
+      jump done
+    line_10:
+      send "PARK" on-fail failed                                # line 10
+    done:
+      stop ok
+    cleanup_lamp.3:
+      send "LAMP OFF"                                           # cleans up lamp
+    failed:
+      stop failed
+
+    """)
+}
+
+test "names that differ only in their marks get numbered flags" with scenarios {
+  script = """
+    if "NEON" \{
+      setup lámpara "NEON ON" cleanup "NEON OFF"
+      hand lámpara to script
+    }
+    if "ARGON" \{
+      setup lampara "ARGON ON" cleanup "ARGON OFF"
+      hand lampara to script
+    }
+    do "EXPOSE ARC"
+    """
+  expect_sequence(script, """
+      clear lampara.owed
+      clear lampara.2.owed
+      ask "NEON" on-no line_5 on-fail failed                    # line 1
+      send "NEON ON" on-fail failed                             # line 2, sets up lámpara
+      set lampara.owed
+    line_5:
+      ask "ARGON" on-no line_9 on-fail check_lampara.3          # line 5
+      send "ARGON ON" on-fail check_lampara.3                   # line 6, sets up lampara
+      set lampara.2.owed
+    line_9:
+      send "EXPOSE ARC" on-fail check_lampara.2                 # line 9
+      jump check_lampara unless lampara.2.owed
+      send "ARGON OFF" on-fail check_lampara.3                  # cleans up lampara
+    check_lampara:
+      jump done unless lampara.owed
+      send "NEON OFF" on-fail failed                            # cleans up lámpara
+    done:
+      stop ok
+    check_lampara.2:
+      jump check_lampara.3 unless lampara.2.owed
+      send "ARGON OFF"                                          # cleans up lampara
+    check_lampara.3:
+      jump failed unless lampara.owed
+      send "NEON OFF"                                           # cleans up lámpara
+    failed:
+      stop failed
+
+    """)
+}
+
+test "a byte-order mark, carriage returns and escapes are read as they're meant" with scenarios {
+  script = "\u{feff}"
+    + `setup dome "DOME OPEN" cleanup "DOME CLOSE"  # All night.`
+    + "\r"
+    + `do "LOG \"M42\" C:\\NIGHT #1"`
+    + "\r\n"
+  expect_sequence(script, """
+      send "DOME OPEN" on-fail failed                           # line 1, sets up dome
+      send "LOG \\"M42\\" C:\\\\NIGHT #1" on-fail cleanup_dome      # line 2
+      send "DOME CLOSE" on-fail failed                          # cleans up dome
+      stop ok
+    cleanup_dome:
+      send "DOME CLOSE"                                         # cleans up dome
+    failed:
+      stop failed
+
+    """)
+}
+
+test "a retry doesn't turn on again what was handed into its try block" with scenarios {
+  script = """
+    setup lamp "LAMP ON" cleanup "LAMP OFF"
+    try arc \{
+      hand lamp to arc
+      do "EXPOSE ARC"
+    } recover \{
+      retry if "AGAIN"
+    }
+    do "PARK"
+    """
+  expect_replay(
+    script,
+    "--answer AGAIN=yes --fail 2",
+    """
+      1  LAMP ON     ok      line 1, sets up lamp
+      2  EXPOSE ARC  FAILED  line 4, caught by line 2
+      3  LAMP OFF    ok      cleans up lamp
+      4  AGAIN       yes     line 6
+      5  EXPOSE ARC  ok      line 4
+      6  PARK        ok      line 8
+      stop ok: 1 setup succeeded, 1 cleanup attempted, 1 failure caught
+
+      """,
+  )
+}
+
+test "two names for one lamp are two duties" with scenarios {
+  script = """
+    setup lamp "LAMP ON" cleanup "LAMP OFF"
+    block \{
+      setup arc "LAMP ON" cleanup "LAMP OFF"
+      do "EXPOSE ARC"
+    }
+    do "EXPOSE FLAT"
+    """
+  expect_replay(
+    script,
+    "",
+    """
+      1  LAMP ON      ok  line 1, sets up lamp
+      2  LAMP ON      ok  line 3, sets up arc
+      3  EXPOSE ARC   ok  line 4
+      4  LAMP OFF     ok  cleans up arc
+      5  EXPOSE FLAT  ok  line 6
+      6  LAMP OFF     ok  cleans up lamp
+      stop ok: 2 setups succeeded, 2 cleanups attempted
+
+      """,
+  )
+}
+
+test "a conflict of order is refused at the setup that can still be waiting" with scenarios {
+  script = """
+    block calibration \{
+      if "QUICK ARC" \{
+        setup lamp "LAMP ON" cleanup "LAMP OFF"
+        hand lamp to calibration
+      } else \{
+        setup lamp "LAMP ON" cleanup "LAMP OFF"
+        hand lamp to script
+      }
+    }
+    setup shutter "SHUTTER OPEN" cleanup "SHUTTER CLOSE"
+    if "FLICKERS" \{
+      block now \{
+        hand lamp to now
+      }
+      setup lamp "LAMP ON" cleanup "LAMP OFF"
+      hand lamp to script
+    }
+    """
+  expect_refusal(script, "6: paths that meet have set these up in different orders: lamp, shutter")
+}
+
+test "a misspelled question is refused before anything is replayed" with scenarios {
+  script = """
+    setup dome "DOME OPEN" cleanup "DOME CLOSE"
+    if "CLOUDS" \{
+      return
+    }
+    do "EXPOSE"
+    """
+  stderr = "closeout: --answer: the script never asks \"CLUODS\"\n"
+  with_tool(() => {
+    expect run_command("replay - --answer CLUODS=yes", input: script)
+      == CommandResult { exit_code: 2, stderr }
+  })
+}
