@@ -5,13 +5,14 @@ import ./lowering
 import ./ownership
 import ./parser
 import ./pruning
+import ./refusals
 import ./sequence { Sequence }
 import ./sharing
 import ./verifier { Verified }
 
 pub fn compile(text: Str) -> Verified {
   flow = flows.build(parser.parse(text))
-  owed = ownership.analyze(flow)
+  owed = ownership.analyze(flow) catch fault { fail refusals.explain(fault, flow) }
   overtakings = ownership.overtakings(flow, owed)
   (draft, draft_start) = lowering.lower(flow, owed)
   var (graph, start) = pruning.without_dead_writes(draft.nodes, draft_start)

@@ -1,7 +1,7 @@
 // Works out, for each step, which cleanups may be owed there and which blocks may hold them.
 import bitset { BitSet }
 import ./flow { Flow, Step, StepId }
-import ./script { Duty, DutyId, Level, Mistake }
+import ./script { Duty, DutyId, Level }
 import ./sequence { Overtaking }
 
 // A cleanup that's owed on at least one of the paths to a step.
@@ -22,6 +22,15 @@ pub fn Debt.may_fall_due(self, level: Level) -> Bool { @holders.any(holder => ho
 // Whether, on at least one path, it's still owed after leaving the block at this level.
 pub fn Debt.may_outlive(self, level: Level) -> Bool { @holders.any(holder => holder < level) }
 
+// Why a script's cleanups can't be worked out. src/refusals.stet puts these into words.
+pub type Fault =
+  | name_in_use(setup: StepId, Frozen<Debt>)
+  | no_order(meeting: StepId, stuck: Debts)
+  | nothing_to_hand(name: Text, line: Int)
+
+// Debts that no one order fits.
+data NoOrder { stuck: Debts }
+
 // Returns what's owed on reaching each step, or none for a step that no path reaches.
 pub fn analyze(flow: Flow) -> List<Debts?> {
   var owed = List<Debts?>.filled(flow.steps.size, none)
@@ -39,7 +48,12 @@ pub fn analyze(flow: Flow) -> List<Debts?> {
       for next in successors(step) {
         // A setup that fails adds no debt.
         debts = if step is :set_up(_, _, _, _, caught) and caught == next { before } else { after }
-        merged = if owed[next] is some(known) { merge(known, debts, flow, next) } else { debts }
+        merged = if owed[next] is some(known) {
+          merge(known, debts) catch e { fail Fault.no_order(next, e.stuck) }
+        } else {
+          debts
+        }
+
         if owed[next] != merged {
           owed[next] = merged
           is_stale[next] = true
@@ -73,7 +87,7 @@ pub fn overtakings(flow: Flow, owed: [Debts?]) -> Set<Overtaking> {
   found
 }
 
-inline fn successors(step: Step) -> List<StepId> {
+pub inline fn successors(step: Step) -> List<StepId> {
   match step {
     :run(_, next, some(caught)) | :set_up(_, _, _, next, some(caught)) => [next, caught]
     :run(_, next, none) | :set_up(_, _, _, next, none) => [next]
@@ -134,7 +148,7 @@ pub fn after_leaving(debts: [Frozen<Debt>], level: Level) -> Debts {
 }
 
 // Returns what's owed where two paths meet.
-fn merge(left: Debts, right: Debts, flow: Flow, at: StepId) -> Debts {
+fn merge(left: Debts, right: Debts) -> Debts {
   if left == right { return left }
 
   var unmatched = Map.of(right, debt => (debt.duty, debt)), merged = Debts()
@@ -146,13 +160,13 @@ fn merge(left: Debts, right: Debts, flow: Flow, at: StepId) -> Debts {
   }
 
   (ordered, stuck) = oldest_first(merged + unmatched.values().map(on_one_path))
-  if not stuck.is_empty() { fail no_order(stuck, flow, at) }
+  if not stuck.is_empty() { fail NoOrder { stuck } }
   ordered
 }
 
 // Finds an order that agrees with every path. Debts that are never owed together go by their lines.
 // Returns that order as far as it goes, and the debts that it has no place for.
-fn oldest_first(debts: Debts) -> (Debts, Debts) {
+pub fn oldest_first(debts: Debts) -> (Debts, Debts) {
   var waiting = debts.sorted_by(debt => (debt.line, debt.duty))
   var ordered = Debts(), unplaced = duties_of(debts)
   while waiting.find_where(debt => not debt.older.has_any(unplaced)) is some(next) {
@@ -164,19 +178,6 @@ fn oldest_first(debts: Debts) -> (Debts, Debts) {
 }
 
 fn duties_of(debts: Debts) -> BitSet { BitSet.of(debts.map(debt => Size(debt.duty))) }
-
-// A debt isn't to blame if the others still have no order without it.
-fn no_order(stuck: Debts, flow: Flow, at: StepId) -> Mistake {
-  var blamed = stuck
-  for _, spared in reverse stuck {
-    (_, still_stuck) = oldest_first(blamed.filter(debt => debt.duty != spared.duty))
-    if not still_stuck.is_empty() { blamed = still_stuck }
-  }
-
-  names = blamed.map(debt => flow.duties[debt.duty].name).join(", ")
-  message = "paths that meet have set these up in different orders: {names}"
-  Mistake { line: line_left_waiting(flow, blamed[0].value, at), message }
-}
 
 fn on_both_paths(a: Debt, b: Debt) -> Frozen<Debt> {
   var holders = (a.holders + b.holders).sorted()
@@ -198,51 +199,11 @@ fn on_one_path(debt: Frozen<Debt>) -> Frozen<Debt> {
 
 // Flags can't count, so a name can only stand for one setup at a time.
 fn check_name_is_free(flow: Flow, id: StepId, debts: Debts) {
-  :set_up(duty, _, command, _, _) = flow.steps[id] else return
+  :set_up(duty, _, _, _, _) = flow.steps[id] else return
   name = flow.duties[duty].name
   if debts.first_where(debt => flow.duties[debt.duty].name == name) is some(debt) {
-    earlier = line_left_waiting(flow, debt.value, id)
-    message = "{name} may still be waiting for its cleanup, from line {earlier}"
-    fail Mistake { line: command.line, message }
+    fail Fault.name_in_use(id, debt)
   }
-}
-
-// One setup, on one path.
-data Waiting { at: StepId, holder: Level, line: Int }
-
-// Returns the first line, from the debt's own on, whose setup some path leaves waiting at `goal`.
-// The debt can't tell, since it mixes setups that different blocks hold.
-fn line_left_waiting(flow: Flow, debt: Debt, goal: StepId) -> Int {
-  name = flow.duties[debt.duty].name
-  var pending = List<Waiting>()
-  for step in flow.steps {
-    if step is :set_up(duty, holder, command, next, _)
-        and duty == debt.duty
-        and command.line >= debt.line {
-      pending.push(Waiting { at: next, holder, line: command.line })
-    }
-  }
-
-  // A setup that's held further in gets no further than one that has been followed from here.
-  var outermost = Map<StepId, Level>()
-  while pending.pop() is some(waiting) {
-    if waiting.at == goal { return waiting.line }
-    if outermost.get(waiting.at) is some(holder) and holder <= waiting.holder { continue }
-    outermost[waiting.at] = waiting.holder
-
-    step = flow.steps[waiting.at]
-    match step {
-      :leave(level, _) if waiting.holder >= level => {}
-      :hand(handed, holder, _, at) if handed == name =>
-        pending.push(Waiting { ..waiting, at, holder })
-      :set_up(duty, _, _, _, caught) if flow.duties[duty].name == name => if caught is some(at) {
-        pending.push(Waiting { ..waiting, at })
-      }
-      else => for at in successors(step) { pending.push(Waiting { ..waiting, at }) }
-    }
-  }
-
-  panic("a debt is only there if some path owes it")
 }
 
 // A `hand` that no path reaches with its duty is most likely a misspelling.
@@ -251,7 +212,7 @@ fn check_hands(flow: Flow, owed: [Debts?]) {
     if step is :hand(name, _, line, _)
         and owed[id] is some(debts)
         and not debts.any(debt => flow.duties[debt.duty].name == name) {
-      fail Mistake { line, message: "nothing named {name} is waiting for its cleanup here" }
+      fail Fault.nothing_to_hand(name, line)
     }
   }
 }

@@ -1,11 +1,16 @@
 import random
 import ./flow as flows
 import ./parser
+import ./refusals
 
 // Describes what's owed at `do "HERE"`. "a?[0, 1]" means that a may be owed, by level 0 or 1.
 fn owed_here(text: Str) -> Text {
   flow = flows.build(parser.parse(text))
-  owed = analyze(flow) catch mistake { return "{mistake.line}: {mistake.message}" }
+  owed = analyze(flow) catch fault {
+    mistake = refusals.explain(fault, flow)
+    return "{mistake.line}: {mistake.message}"
+  }
+
   id = flow.steps.find_where(step => step is :run(command, _, _) and command.text == "HERE")
     else return "accepted"
   debts = owed[id] else return "unreachable"
@@ -76,6 +81,11 @@ test "the setup that's blamed isn't one that every path has cleaned up" {
   // Either of these can be waiting once it's been handed on.
   expect owed_here("block inner \{ {rivals} hand a to script }\n{a}")
     == "3: a may still be waiting for its cleanup, from line 1"
+}
+
+test "the setup that's blamed isn't an earlier one that only gets there on a later pass" {
+  expect owed_here(repeatedly("{when("{keep_a} continue")}\n{when(keep_a)}\n{a}"))
+    == "3: a may still be waiting for its cleanup, from line 2"
 }
 
 test "a hand needs something to hand over" {
