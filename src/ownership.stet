@@ -10,11 +10,15 @@ pub data Debt {
   is_certain: Bool,      // It's owed on every path.
   holders: List<Level>,  // The blocks that hold it on some path, outermost first.
   older: BitSet,         // The other debts that were set up before it, on some path.
-  line: Int,             // Its first setup on the way here, which may have been cleaned up.
+  first_line: Int,       // The earliest line among the setups that were merged into it.
 }
 
 // What's owed at one step, from the oldest setup to the newest. Most steps share most of these.
 pub type Debts = List<Frozen<Debt>>
+
+pub fn Debt.new(duty: DutyId, holder: Level, line: Int, take older: BitSet) -> Debt {
+  Debt { duty, is_certain: true, holders: [holder], older, first_line: line }
+}
 
 // Whether leaving the block at this level calls for the cleanup, on at least one path.
 pub fn Debt.may_fall_due(self, level: Level) -> Bool { @holders.any(holder => holder >= level) }
@@ -44,10 +48,7 @@ pub fn analyze(flow: Flow) -> List<Debts?> {
       if not replace(edit is_stale[id], false) { continue }
       before = owed[id] else panic("a step is only stale once a path has reached it")
       check_name_is_free(flow, id, before)
-      after = debts_after(step, before, flow.duties)
-      for next in successors(step) {
-        // A setup that fails adds no debt.
-        debts = if step is :set_up(_, _, _, _, caught) and caught == next { before } else { after }
+      follow(step, before, flow.duties, (next, take debts) => {
         merged = if owed[next] is some(known) {
           merge(known, debts) catch e { fail Fault.no_order(next, e.stuck) }
         } else {
@@ -58,7 +59,7 @@ pub fn analyze(flow: Flow) -> List<Debts?> {
           owed[next] = merged
           is_stale[next] = true
         }
-      }
+      })
     }
   }
 
@@ -87,32 +88,41 @@ pub fn overtakings(flow: Flow, owed: [Debts?]) -> Set<Overtaking> {
   found
 }
 
-pub inline fn successors(step: Step) -> List<StepId> {
+// Calls `reach` for each way on from a step, with the step that it leads to and what's owed there.
+pub inline fn follow<E>(
+  step: Step,
+  debts: Debts,
+  duties: [Duty],
+  reach: fn(StepId, take Debts) fails E,
+) {
   match step {
-    :run(_, next, some(caught)) | :set_up(_, _, _, next, some(caught)) => [next, caught]
-    :run(_, next, none) | :set_up(_, _, _, next, none) => [next]
-    :hand(_, _, _, next) | :leave(_, next) | :begin_try(next) => [next]
-    :ask(_, yes, no, some(caught)) => [yes, no, caught]
-    :ask(_, yes, no, none) => [yes, no]
-    :go_around(start) => [start]
-    :stop(_) => []
+    :set_up(duty, holder, command, next, _) =>
+      reach(next, after_setup(debts, duty, holder, command.line))
+    :hand(name, to, _, next) => reach(next, after_handing(debts, duties, name, to))
+    :leave(level, next) => reach(next, after_leaving(debts, level))
+    :run(_, next, _) | :begin_try(next) | :go_around(next) => reach(next, debts)
+    :ask(_, yes, no, _) => {
+      reach(yes, debts)
+      reach(no, debts)
+    }
+    :stop(_) => {}
+  }
+
+  // A command that fails changes nothing, even if it's a setup.
+  if step is :run(_, _, some(exit)) | :set_up(_, _, _, _, some(exit)) | :ask(_, _, _, some(exit)) {
+    reach(exit, debts)
   }
 }
 
-fn debts_after(step: Step, debts: Debts, duties: [Duty]) -> Debts {
-  match step {
-    :set_up(duty, holder, command, _, _) => {
-      older = duties_of(debts)
-      debt = Debt { duty, is_certain: true, holders: [holder], older, line: command.line }
-      debts + [Frozen.of(debt)]
-    }
-    :hand(name, to, _, _) => debts.map(debt => {
-      if duties[debt.duty].name != name { return debt }
-      Frozen.of(Debt { ..debt.value, holders: [to] })
-    })
-    :leave(level, _) => after_leaving(debts, level)
-    :run(_, _, _) | :ask(_, _, _, _) | :begin_try(_) | :go_around(_) | :stop(_) => debts
-  }
+fn after_setup(debts: Debts, duty: DutyId, holder: Level, line: Int) -> Debts {
+  debts + [Frozen.of(Debt.new(duty, holder, line, older: duties_of(debts)))]
+}
+
+fn after_handing(debts: Debts, duties: [Duty], name: Str, to: Level) -> Debts {
+  debts.map(debt => {
+    if duties[debt.duty].name != name { return debt }
+    Frozen.of(Debt { ..debt.value, holders: [to] })
+  })
 }
 
 // Returns what's still owed once the block at this level has been left.
@@ -167,7 +177,7 @@ fn merge(left: Debts, right: Debts) -> Debts {
 // Finds an order that agrees with every path. Debts that are never owed together go by their lines.
 // Returns that order as far as it goes, and the debts that it has no place for.
 pub fn oldest_first(debts: Debts) -> (Debts, Debts) {
-  var waiting = debts.sorted_by(debt => (debt.line, debt.duty))
+  var waiting = debts.sorted_by(debt => (debt.first_line, debt.duty))
   var ordered = Debts(), unplaced = duties_of(debts)
   while waiting.find_where(debt => not debt.older.has_any(unplaced)) is some(next) {
     unplaced.remove(waiting[next].duty)
@@ -189,7 +199,7 @@ fn on_both_paths(a: Debt, b: Debt) -> Frozen<Debt> {
     is_certain: a.is_certain and b.is_certain,
     holders,
     older,
-    line: min(a.line, b.line),
+    first_line: min(a.first_line, b.first_line),
   })
 }
 

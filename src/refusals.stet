@@ -1,6 +1,7 @@
 // Words the faults that src/ownership.stet finds, and searches for the lines to blame.
+import bitset { BitSet }
 import ./flow { Flow, StepId }
-import ./ownership { Debt, Debts, Fault, oldest_first, successors }
+import ./ownership { Debt, Debts, Fault, follow, oldest_first }
 import ./script { Level, Mistake }
 
 pub fn explain(fault: Fault, flow: Flow) -> Mistake {
@@ -36,40 +37,48 @@ fn to_blame(stuck: Debts) -> Debts {
   blamed
 }
 
-// One setup, on one path.
-data Waiting { at: StepId, holder: Level, line: Int }
-
-// Returns the first line, from the debt's own on, whose setup some path leaves waiting at `goal`.
-// The debt can't tell, since it mixes setups that different blocks hold.
+// Returns the line of the first of a debt's setups that some path leaves waiting at `goal`. A debt
+// mixes setups that different blocks hold, so each has to be followed by itself.
 fn line_left_waiting(flow: Flow, debt: Debt, goal: StepId) -> Int {
-  name = flow.duties[debt.duty].name
-  var pending = List<Waiting>()
-  for step in flow.steps {
-    if step is :set_up(duty, holder, command, next, _)
-        and duty == debt.duty
-        and command.line >= debt.line {
-      pending.push(Waiting { at: next, holder, line: command.line })
-    }
-  }
+  var search = Search { flow, goal, outermost: List.filled(flow.steps.size, none) }
+  for _, step in reverse flow.steps {
+    :set_up(duty, holder, command, next, _) = step else continue
 
-  // A setup that's held further in gets no further than one that has been followed from here.
-  var outermost = Map<StepId, Level>()
-  while pending.pop() is some(waiting) {
-    if waiting.at == goal { return waiting.line }
-    if outermost.get(waiting.at) is some(holder) and holder <= waiting.holder { continue }
-    outermost[waiting.at] = waiting.holder
-
-    step = flow.steps[waiting.at]
-    match step {
-      :leave(level, _) if waiting.holder >= level => {}
-      :hand(handed, holder, _, at) if handed == name =>
-        pending.push(Waiting { ..waiting, at, holder })
-      :set_up(duty, _, _, _, caught) if flow.duties[duty].name == name => if caught is some(at) {
-        pending.push(Waiting { ..waiting, at })
-      }
-      else => for at in successors(step) { pending.push(Waiting { ..waiting, at }) }
+    // An earlier setup isn't part of this debt, though a later pass of a loop might add it.
+    if duty != debt.duty or command.line < debt.first_line { continue }
+    if search.reaches_goal(next, Debt.new(duty, holder, command.line, BitSet.new())) {
+      return command.line
     }
   }
 
   panic("a debt is only there if some path owes it")
+}
+
+type Search {
+  flow: read Flow,
+  goal: StepId,
+  // The outermost block that has held the duty at each step. A setup that's held no further out
+  // can get no further from there.
+  outermost: List<Level?>,
+}
+
+// Follows one setup's debt along each path, without merging them.
+fn Search.reaches_goal(edit self, start: StepId, take debt: Debt) -> Bool {
+  duties = @flow.duties
+  name = duties[debt.duty].name
+  var pending: List<(StepId, Debts)> = [(start, [Frozen.of(debt)])]
+  while pending.pop() is some((at, debts)) {
+    if at == @goal { return true }
+    holder = debts[0].holders[0]
+    if @outermost[at] is some(earlier) and earlier <= holder { continue }
+    @outermost[at] = holder
+
+    follow(@flow.steps[at], debts, duties, (next, take after) => {
+      // A path ends once it has cleaned up, or has set the same name up again.
+      after.retain(each => duties[each.duty].name == name)
+      if after.size == 1 { pending.push((next, after)) }
+    })
+  }
+
+  false
 }
