@@ -2,6 +2,7 @@
 import ./flow as flows
 import ./layout
 import ./lowering
+import ./overtaking
 import ./ownership
 import ./parser
 import ./pruning
@@ -13,7 +14,7 @@ import ./verifier { Verified }
 pub fn compile(text: Str) -> Verified {
   flow = flows.build(parser.parse(text))
   owed = ownership.analyze(flow) catch fault { fail refusals.explain(fault, flow) }
-  overtakings = ownership.overtakings(flow, owed)
+  overtakings = overtaking.find_all(flow, owed)
   (draft, draft_start) = lowering.lower(flow, owed)
   var (graph, start) = pruning.without_dead_writes(draft.nodes, draft_start)
   if flow.steps.any(step => step is :begin_try(_)) {

@@ -1,7 +1,7 @@
 // Turns each step into instructions, with the cleanups that its exits call for.
+import ./debts { Debt, Debts, after_leaving }
 import ./flow { Flow, Step, StepId }
 import ./graph { Graph, NodeId }
-import ./ownership { Debt, Debts, after_leaving }
 import ./script { Duty, DutyId, Level }
 import ./sequence { Flag }
 

@@ -1,7 +1,8 @@
 // Words the faults that src/ownership.stet finds, and searches for the lines to blame.
 import bitset { BitSet }
+import ./debts { Debt, Debts, oldest_first }
 import ./flow { Flow, StepId }
-import ./ownership { Debt, Debts, Fault, follow, oldest_first }
+import ./ownership { Fault, follow }
 import ./script { Level, Mistake }
 
 pub fn explain(fault: Fault, flow: Flow) -> Mistake {
