@@ -3,7 +3,8 @@ import ./failures { winds_down }
 import ./ordering { Place }
 import ./script { Duty, DutyId, Outcome }
 import ./sequence { Flag, Instruction, Overtaking, Way }
-import ./verifier { State, Verified }
+import ./states { State }
+import ./verifier { Verified }
 
 part proofs/replay
 

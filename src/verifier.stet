@@ -2,26 +2,32 @@
 // succeeding and failing, and finds whether a cleanup can be missed, repeated or attempted without
 // a setup. It also runs the checks of failures and of order. All that it takes on trust is which
 // duties may overtake, and which commands are in a try block.
+import ./cases { Cases }
 import ./failures { every_fatal_failure_winds_down }
-import ./lanes { Lanes, width }
+import ./lanes { width }
 import ./ordering { Beneath, Place, Setup, is_ordered }
 import ./script { DutyId }
-import ./sequence { Instruction, Overtaking, Sequence, Target, Way }
+import ./sequence { Instruction, Overtaking, Sequence, Target }
+import ./states { State, after, is_allowed }
 import ./worklist { Worklist }
-
-// Where a run is, whether it owes one duty's cleanup, and whether that duty's `owed` flag is set.
-// Any other flag is taken to go both ways.
-pub data State { at: Target, is_owed: Bool, is_flagged: Bool }
 
 // A set of states for each duty of a batch, which has `first` in lane 0, and so on.
 pub data States { first: Size, cases: List<Cases> }
 
-// The lanes whose duties can be in each of the four states that an instruction has.
-pub type Cases = [Lanes; 4]
+pub spec fn States.has(self, duty: DutyId, state: State) -> Bool {
+  0 <= state.at < @cases.size and @cases[state.at].holds(duty - @first, state)
+}
+
+pub spec fn States.may_owe(self, duty: DutyId, at: Target) -> Bool {
+  @has(duty, State { at, is_owed: true, is_flagged: false })
+    or @has(duty, State { at, is_owed: true, is_flagged: true })
+}
 
 pub type Verified {
   pub readonly sequence: Sequence,
   pub readonly overtakings: Set<Overtaking>,
+  // Each duty has its whole batch's states, so that a claim needn't work out which batch it's in.
+  // The repeats cost nothing, since only proofs have this list.
   reached: ProofOnly<List<States>>,
   setups: ProofOnly<List<Setup>>,
   beneath: ProofOnly<List<Beneath>>,
@@ -140,7 +146,7 @@ fn note_debts_at(edit owed: List<DutyId>, states: States, at: Target) {
     if (old owed).has(duty) or states.may_owe(duty, at) { owed.has(duty) }
   }
 
-  lanes = owing(states.cases[at])
+  lanes = states.cases[at].owing()
   if lanes.is_empty() { return }
   for lane in 0..width {
     invariant every duty: DutyId {
@@ -159,9 +165,9 @@ fn explore(code: [Instruction], first: Size) -> States? {
     states.first == first and every duty in first..first + width { is_safe(code, duty, states) }
   }
 
-  found = States { first, cases: List.filled(code.size, [Lanes.empty(); 4]) }
+  found = States { first, cases: List.filled(code.size, Cases.empty()) }
   var search = Search { found, waiting: Worklist.new() }
-  if not search.visit(0, [Lanes.full(), Lanes.full(), Lanes.empty(), Lanes.empty()]) { return none }
+  if not search.visit(0, Cases.at_start()) { return none }
 
   while search.waiting.pop() is some(at) {
     invariant every duty in first..first + width {
@@ -217,13 +223,7 @@ inline fn Search.follow(edit self, code: [Instruction], at: Target) -> Bool {
   var cases = @found.cases[at]
   if subject(code[at]) is some(duty) and @found.first <= duty < @found.first + width {
     if not @follow_subject(code, at, duty, cases) { return false }
-    own = Lanes.only(duty - @found.first)
-    cases = [
-      cases[0].without(own),
-      cases[1].without(own),
-      cases[2].without(own),
-      cases[3].without(own),
-    ]
+    cases = cases.without(duty - @found.first)
   }
 
   @follow_others(code, at, cases)
@@ -247,21 +247,19 @@ fn Search.follow_subject(
 ) -> Bool {
   claim @grew_from(old self)
   claim every state: State {
-    if result and state.at == at and cases[state.case()].holds(duty - @found.first) {
+    if result and state.at == at and cases.holds(duty - @found.first, state) {
       is_safe_at(code, duty, @found, state)
     }
   }
 
   instruction = code[at]
-  for case, lanes in cases {
-    invariant every each: State {
-      if each.at == at and each.case() < case and cases[each.case()].holds(duty - @found.first) {
-        is_safe_at(code, duty, @found, each)
-      }
+  possible = State.all_at(at)
+  for index, state in possible {
+    invariant every earlier in possible[..index] {
+      if cases.holds(duty - @found.first, earlier) { is_safe_at(code, duty, @found, earlier) }
     }
 
-    if not lanes.has(duty - @found.first) { continue }
-    state = State { at, is_owed: case >= 2, is_flagged: case % 2 == 1 }
+    if not cases.has(duty - @found.first, state) { continue }
     if not is_allowed(instruction, duty, state) { return false }
     if not @visit_state(duty, after(instruction, duty, state, :straight_on)) { return false }
     if not @visit_state(duty, after(instruction, duty, state, :branching)) { return false }
@@ -276,9 +274,7 @@ fn Search.visit_state(edit self, duty: DutyId, next: State?) -> Bool {
   claim if result and @found.first <= duty < @found.first + width { leads_into(@found, duty, next) }
 
   state = next else return true
-  var cases = [Lanes.empty(); 4]
-  cases[state.case()] = Lanes.only(duty - @found.first)
-  @visit(state.at, cases)
+  @visit(state.at, Cases.only(duty - @found.first, state))
 }
 
 // The other duties go every way that the instruction can, and stay as they are.
@@ -288,7 +284,7 @@ inline fn Search.follow_others(edit self, code: [Instruction], at: Target, cases
     every state: State {
       if result
           and state.at == at
-          and cases[state.case()].holds(duty - @found.first)
+          and cases.holds(duty - @found.first, state)
           and subject(code[at]) != duty {
         is_safe_at(code, duty, @found, state)
       }
@@ -302,7 +298,7 @@ inline fn Search.follow_others(edit self, code: [Instruction], at: Target, cases
       @visit(at + 1, cases) and @visit(on_no, cases) and @visit(on_failure, cases)
     :write(_, _) => @visit(at + 1, cases)
     :jump(to) => @visit(to, cases)
-    :stop(_) => owing(cases).is_empty()
+    :stop(_) => cases.owing().is_empty()
   }
 }
 
@@ -311,7 +307,7 @@ inline fn Search.visit(edit self, at: Target, cases: Cases) -> Bool {
   claim @grew_from(old self)
   claim every duty: DutyId {
     every state: State {
-      if result and state.at == at and cases[state.case()].holds(duty - @found.first) {
+      if result and state.at == at and cases.holds(duty - @found.first, state) {
         @found.has(duty, state)
       }
     }
@@ -319,65 +315,11 @@ inline fn Search.visit(edit self, at: Target, cases: Cases) -> Bool {
 
   if not 0 <= at < @found.cases.size { return false }
   known = @found.cases[at]
-  merged = [
-    known[0].union(cases[0]),
-    known[1].union(cases[1]),
-    known[2].union(cases[2]),
-    known[3].union(cases[3]),
-  ]
+  merged = known.union(cases)
   if merged != known {
     @found.cases[at] = merged
     @waiting.add(at)
   }
 
   true
-}
-
-fn owing(cases: Cases) -> Lanes { cases[2].union(cases[3]) }
-
-pub spec fn States.has(self, duty: DutyId, state: State) -> Bool {
-  0 <= state.at < @cases.size and @cases[state.at][state.case()].holds(duty - @first)
-}
-
-pub spec fn States.may_owe(self, duty: DutyId, at: Target) -> Bool {
-  @has(duty, State { at, is_owed: true, is_flagged: false })
-    or @has(duty, State { at, is_owed: true, is_flagged: true })
-}
-
-fn State.case(self) -> Int {
-  (if @is_owed { 2 } else { 0 }) + (if @is_flagged { 1 } else { 0 })
-}
-
-pub fn is_allowed(instruction: Instruction, duty: DutyId, state: State) -> Bool {
-  match instruction {
-    :set_up(which, _, _) if which == duty => not state.is_owed
-    :clean_up(which, _) if which == duty => state.is_owed
-    :jump_unless(:owed(which), _) if which == duty => state.is_flagged == state.is_owed
-    :stop(_) => not state.is_owed
-    else => true
-  }
-}
-
-// Returns none if the instruction can't go that way.
-pub fn after(instruction: Instruction, duty: DutyId, state: State, way: Way) -> State? {
-  onward = State { ..state, at: state.at + 1 }
-  match (instruction, way) {
-    (:set_up(which, _, _), :straight_on) if which == duty => State { ..onward, is_owed: true }
-    (:clean_up(which, _), :straight_on) if which == duty => State { ..onward, is_owed: false }
-    (:clean_up(which, at), :failing) if which == duty => State { ..state, at, is_owed: false }
-    (:write(:owed(which), is_flagged), :straight_on) if which == duty => State {
-      ..onward,
-      is_flagged,
-    }
-    (:jump_unless(:owed(which), _), :straight_on) if which == duty and not state.is_flagged => none
-    (:jump_unless(:owed(which), _), :branching) if which == duty and state.is_flagged => none
-    (:jump(_) | :stop(_), :straight_on) => none
-    (_, :straight_on) => onward
-    (:ask(_, at, _) | :jump(at) | :jump_unless(_, at), :branching) => State { ..state, at }
-    (:run(_, at) | :set_up(_, _, at) | :clean_up(_, at) | :ask(_, _, at), :failing) => State {
-      ..state,
-      at,
-    }
-    (_, :branching | :failing) => none
-  }
 }
