@@ -1,44 +1,35 @@
 // Checks that a sequence cleans up the newest setup first. For each duty it follows every path from
 // that duty's setups to its cleanup, carrying the older duties that may still be owed beneath it.
 import ./script { DutyId }
-import ./sequence { Instruction, Overtaking, Target, Way }
+import ./sequence { Instruction, Overtaking, Way }
+import ./slate { Place, Slate }
 
 // A setup instruction, with the duties that may be owed when it runs.
 pub data Setup { at: Size, duty: DutyId, owed: List<DutyId> }
 
-// A failure that was caught doesn't count for `has_failed`.
-pub data Place { at: Target, has_failed: Bool }
-
 // The older duties that may be owed beneath one duty, at each place. Most places share a set.
-// `set_at` is as long as the sequence, so it's kept from one duty to the next. It numbers the sets
-// on from those that have been `dropped`, and a place that names one of those has nothing.
-pub type Beneath { sets: List<Set<DutyId>>, dropped: Size, set_at: List<[Int; 2]> }
+pub type Beneath { sets: List<Set<DutyId>>, set_ids: Slate }
   claim @sets.size > 0
-  claim every ids in @set_at {
-    ids[0] < @dropped + @sets.size and ids[1] < @dropped + @sets.size
-  }
+  claim @set_ids.is_below(@sets.size)
 
-// A position in `Beneath.sets`.
+// A position in `Beneath.sets`. Each place starts with 0, which is the empty set.
 type SetId = Int
 
 pub spec fn Beneath.has(self, place: Place, older: DutyId) -> Bool {
-  0 <= place.at < @set_at.size and @set_has(@id_at(place), older)
-}
-
-fn Beneath.id_at(self, place: Place) -> SetId {
-  max(@set_at[place.at][Int(place.has_failed)], @dropped) - @dropped
+  @set_ids.covers(place) and @set_has(@set_ids.get(place), older)
 }
 
 fn Beneath.new(code_size: Size) -> Beneath {
-  Beneath { sets: [Set()], dropped: 0, set_at: List.filled(code_size, [0; 2]) }
+  Beneath { sets: [Set()], set_ids: Slate.new(code_size) }
 }
 
-fn Beneath.emptied(take self) -> Beneath {
+fn Beneath.clear(edit self) {
   claim every place: Place {
-    every older: DutyId { not result.has(place, older) }
+    every older: DutyId { not @has(place, older) }
   }
 
-  Beneath { sets: [Set()], dropped: @dropped + @sets.size, set_at: take @set_at }
+  @set_ids.wipe(@sets.size)
+  @sets = [Set()]
 }
 
 spec fn Beneath.set_has(self, id: SetId, older: DutyId) -> Bool {
@@ -129,33 +120,36 @@ pub fn explore_all(
   }
 
   var all: ProofOnly<List<Beneath>> = proof_only([])
-  var beneath = Beneath.new(code.size)
+  var search = Search { found: Beneath.new(code.size), waiting: [] }
   for newer in 0..duty_count {
-    beneath = try explore(code, setups, positions[newer], allowed, newer, beneath)
-    all = proof_only(all + [beneath])
+    if not search.explore(code, setups, positions[newer], allowed, newer) { return none }
+    all = proof_only(all + [search.found])
   }
 
   all
 }
 
-// `own` has the positions of `newer`'s setups, and `spare` is only there for its memory.
-fn explore(
+type Search { found: Beneath, waiting: List<Place> }
+
+// Finds what's beneath `newer`, whose setups are at the positions in `own`. Returns false if some
+// run may clean up an older duty too soon.
+fn Search.explore(
+  edit self,
   code: [Instruction],
   setups: [Setup],
   own: [Size],
   allowed: Set<Overtaking>,
   newer: DutyId,
-  take spare: Beneath,
-) -> Beneath? {
+) -> Bool {
   proved require every position, setup in setups { setup.duty != newer or own.has(position) }
-  claim if result is some(beneath) { is_ordered(code, setups, allowed, newer, beneath) }
+  claim if result { is_ordered(code, setups, allowed, newer, @found) }
 
-  var search = Search { found: spare.emptied(), waiting: [] }
+  @found.clear()
   for index, position in own {
     invariant every earlier in own[..index] {
       0 <= earlier < setups.size and every older: DutyId {
         if setups[earlier].owed.has(older) {
-          search.found.has(Place { at: setups[earlier].at + 1, has_failed: false }, older)
+          @found.has(Place { at: setups[earlier].at + 1, has_failed: false }, older)
         }
       }
     }
@@ -163,42 +157,40 @@ fn explore(
     // All that's been found is still waiting, which is how the next loop's invariant starts out.
     invariant every each: Place {
       every older: DutyId {
-        if search.found.has(each, older) { search.waiting.has(each) }
+        if @found.has(each, older) { @waiting.has(each) }
       }
     }
 
     setup = setups[position]
-    id = search.add_set(Set.of(setup.owed))
-    if not search.visit(Place { at: setup.at + 1, has_failed: false }, id) { return none }
+    id = @add_set(Set.of(setup.owed))
+    if not @visit(Place { at: setup.at + 1, has_failed: false }, id) { return false }
   }
 
-  while search.waiting.pop() is some(place) {
-    invariant starts_at(setups, newer, search.found)
+  while @waiting.pop() is some(place) {
+    invariant starts_at(setups, newer, @found)
     invariant every each: Place {
       every older: DutyId {
-        if search.found.has(each, older) {
-          search.waiting.has(each) or is_ordered_at(code, allowed, newer, search.found, each, older)
+        if @found.has(each, older) {
+          @waiting.has(each) or is_ordered_at(code, allowed, newer, @found, each, older)
         }
       }
     }
 
     instruction = code[place.at]
-    id = search.found.id_at(place)
+    id = @found.set_ids.get(place)
     if instruction is :clean_up(older, _)
-        and search.found.sets[id].has(older)
+        and @found.sets[id].has(older)
         and not may_overtake(allowed, older, newer, place) {
-      return none
+      return false
     }
 
-    if not search.follow(instruction, newer, place, id, :straight_on) { return none }
-    if not search.follow(instruction, newer, place, id, :branching) { return none }
-    if not search.follow(instruction, newer, place, id, :failing) { return none }
+    if not @follow(instruction, newer, place, id, :straight_on) { return false }
+    if not @follow(instruction, newer, place, id, :branching) { return false }
+    if not @follow(instruction, newer, place, id, :failing) { return false }
   }
 
-  search.found
+  true
 }
-
-type Search { found: Beneath, waiting: List<Place> }
 
 // Nothing is forgotten, and each place that has gained a duty is waiting for another look.
 spec fn Search.grew_from(self, earlier: Search) -> Bool {
@@ -252,8 +244,8 @@ fn Search.visit(edit self, place: Place, id: SetId) -> Bool {
     if result and (old @found).set_has(id, older) { @found.has(place, older) }
   }
 
-  if not 0 <= place.at < @found.set_at.size { return false }
-  known = @found.id_at(place)
+  if not @found.set_ids.covers(place) { return false }
+  known = @found.set_ids.get(place)
   if known == id or @found.sets[known].has_all(@found.sets[id]) { return true }
 
   merged = if @found.sets[id].has_all(@found.sets[known]) {
@@ -262,7 +254,7 @@ fn Search.visit(edit self, place: Place, id: SetId) -> Bool {
     @add_set(@found.sets[known].union(@found.sets[id]))
   }
 
-  @found.set_at[place.at][Int(place.has_failed)] = @found.dropped + merged
+  @found.set_ids.put(place, merged)
   @waiting.push(place)
   true
 }

@@ -1,8 +1,9 @@
 // Runs a sequence as the sequencer would, against an instrument that fails where it's told to.
 import ./failures { winds_down }
-import ./ordering { Place }
+import ./ordering
 import ./script { Duty, DutyId, Outcome }
 import ./sequence { Flag, Instruction, Overtaking, Way }
+import ./slate { Place }
 import ./states { State }
 import ./verifier { Verified }
 

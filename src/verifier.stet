@@ -5,9 +5,10 @@
 import ./cases { Cases }
 import ./failures { every_fatal_failure_winds_down }
 import ./lanes { width }
-import ./ordering { Beneath, Place, Setup, is_ordered }
+import ./ordering { Beneath, Setup, is_ordered }
 import ./script { DutyId }
 import ./sequence { Instruction, Overtaking, Sequence, Target }
+import ./slate { Place }
 import ./states { State, after, is_allowed }
 import ./worklist { Worklist }
 
