@@ -1,6 +1,7 @@
 // Prints a sequence. README.md describes the format.
+import ./names { without_marks }
 import ./reading { Page, Token, is_word, is_writable, spelled }
-import ./script { Duty, DutyId, without_marks }
+import ./script { Duty, DutyId }
 import ./sequence { Flag, Instruction, Sequence, Target }
 
 part proofs/listing

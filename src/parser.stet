@@ -1,17 +1,10 @@
 // Reads a script's text. README.md has the syntax.
 import scan
-import unicode
-import ./script {
-  Branch, Command, Duty, DutyId, Level, Mistake, Script, Statement, Try, is_name_char,
-}
+import ./names { Follower, cant_hold, is_name, is_name_char, is_stray }
+import ./script { Branch, Command, Duty, DutyId, Level, Mistake, Script, Statement, Try }
 
 // Blocks are read and lowered by recursion, so this keeps a script from overflowing the stack.
 const max_level = 1000
-
-const keywords: List<Text> = [
-  "as", "block", "break", "cleanup", "continue", "do", "else", "fail", "hand", "if", "recover",
-  "retry", "return", "setup", "to", "try", "while",
-]
 
 // Some editors and terminals start a new line at these, and others don't.
 const doubtful_breaks: List<Text> = ["\u{b}", "\u{c}", "\u{85}", "\u{2028}", "\u{2029}"]
@@ -97,7 +90,7 @@ fn Parser.statement(edit self) -> Statement {
   if @eat_keyword("setup") { return @setup() }
   if @eat_keyword("hand") { return @hand() }
   if @eat_keyword("block") {
-    return :block(@body(OpenBlock { name: @optional_name(may_touch: "\{") }))
+    return :block(@body(OpenBlock { name: @optional_name(before: :opening_brace) }))
   }
 
   if @eat_keyword("if") { return @choice() }
@@ -118,10 +111,11 @@ fn Parser.statement(edit self) -> Statement {
 }
 
 fn Parser.setup(edit self) -> Statement {
-  name = @name("a name for what's set up", may_touch: `"`)
+  name = @name("a name for what's set up", before: :command)
   command = @command()
   if not @eat_keyword("cleanup") { fail @mistake("expected cleanup, to say what undoes {name}") }
 
+  // allow(slow-guard): It goes over this one name once more, which costs no more than reading it.
   duty = Duty { name, cleanup: @quoted_text() }
   next_id = @duty_ids.size
   :set_up(@duty_ids.get_or_insert(duty, next_id), command)
@@ -129,12 +123,12 @@ fn Parser.setup(edit self) -> Statement {
 
 fn Parser.hand(edit self) -> Statement {
   line = @line()
-  name = @name("the name of a setup", may_touch: "")
+  name = @name("the name of a setup", before: :keyword)
   if not @eat_keyword("to") {
     fail @mistake("expected to, and the block that takes {name}")
   }
 
-  :hand(name, @level_of(@name("the name of a block", may_touch: "}")), line)
+  :hand(name, @level_of(@name("the name of a block", before: :statement_end)), line)
 }
 
 fn Parser.choice(edit self) -> Statement {
@@ -150,7 +144,7 @@ fn Parser.choice(edit self) -> Statement {
 fn Parser.while_loop(edit self) -> Statement {
   question = @command()
   name: Text? = if @eat_keyword("as") {
-    @name("a name for the loop", may_touch: "\{")
+    @name("a name for the loop", before: :opening_brace)
   } else {
     none
   }
@@ -160,7 +154,7 @@ fn Parser.while_loop(edit self) -> Statement {
 
 fn Parser.attempt(edit self) -> Statement {
   @tries.push(OpenTry { line: @line() })
-  body = @body(OpenBlock { name: @optional_name(may_touch: "\{") })
+  body = @body(OpenBlock { name: @optional_name(before: :opening_brace) })
   failures = @tries.pop()?.failures else panic("each try pops only itself")
 
   if not @eat_keyword("recover") {
@@ -193,7 +187,7 @@ fn Parser.note_failure(edit self) -> Int? {
 
 fn Parser.loop_to_leave(edit self) -> Level {
   line = @line()
-  name = @optional_name(may_touch: "}") else {
+  name = @optional_name(before: :statement_end) else {
     return @blocks.find_last_where(block => block.is_loop)
       else fail Mistake { line, message: "there's no loop around this line" }
   }
@@ -261,55 +255,23 @@ fn Parser.escape(edit self) -> Text {
   fail @mistake(`in a command, \ can only come before " or \`)
 }
 
-fn Parser.name(edit self, wanted: Str, may_touch: Str) -> Text {
-  @optional_name(may_touch) else fail @mistake("expected {wanted}")
+fn Parser.name(edit self, wanted: Str, before: Follower) -> Text {
+  @optional_name(before) else fail @mistake("expected {wanted}")
 }
 
-// `may_touch` has the punctuation that can stand right after this name, with no space between.
-fn Parser.optional_name(edit self, may_touch: Str) -> Text? {
+// Reads nothing if no name is next.
+fn Parser.optional_name(edit self, before: Follower) -> Text? {
   var ahead = @input
   _ = ahead.skip_to_token()
   word = ahead.eat_chars_while(is_name_char)
-  is_keyword = keywords.has(word)
-  if ahead.peek() is some(next) {
-    is_refused = if word.is_empty() {
-      is_separate_accent(next) or unicode.is_letter(next)
-    } else {
-      // A keyword may be the start of the next statement, or of a name such as do-over.
-      not can_end_name(next, if is_keyword { `"{}` } else { may_touch })
-    }
-
-    if is_refused {
-      fail Mistake { line: @lines.line_at(ahead.offset()), message: cant_hold(next) }
-    }
+  if ahead.peek() is some(next) and is_stray(next, word, before) {
+    fail Mistake { line: @lines.line_at(ahead.offset()), message: cant_hold(next) }
   }
 
-  if word.is_empty() or is_keyword { return none }
+  if not is_name(word) { return none }
   name: Text = word
   @input = ahead
   name
-}
-
-// Curly quotes and backticks are most likely meant for quotes, so they're left to be refused as
-// that.
-fn can_end_name(c: Char, may_touch: Str) -> Bool {
-  c is ' ' | '\t' | '\n' | '\u{c}' | '#' | '“' | '”' | '`' or may_touch.chars.has(c)
-}
-
-fn is_separate_accent(c: Char) -> Bool {
-  Int(c) >= 128
-    and unicode.category(c) is :nonspacing_mark | :spacing_mark | :enclosing_mark | :modifier_symbol
-}
-
-// The code point shows what's invisible, and tells apart letters that look alike, such as a Latin
-// and a Cyrillic a.
-fn cant_hold(c: Char) -> Text {
-  message = "a name can't hold {c} (U+{Int(c).hex(4).upper_ascii()})"
-  if is_separate_accent(c) {
-    "{message}, an accent that's typed as a separate character"
-  } else {
-    message
-  }
 }
 
 // The scanner's own eat_keyword only knows ASCII, so it would find `do` in `doña`.

@@ -1,5 +1,6 @@
 import random
 import ./model
+import ./names { keywords }
 import ./samples
 
 fn refusal(text: Str) -> Text {
