@@ -12,6 +12,22 @@ fn with_tool(scene: fn()) {
   scenarios.run(main, autostart: false, files: [("night.obs", night)], scene)
 }
 
+fn expect_run(command: Str, script: Str, expected: CommandResult) {
+  with_tool(() => { expect run_command(command, input: script) == expected })
+}
+
+fn expect_sequence(script: Str, stdout: Str) {
+  expect_run("compile -", script, CommandResult { stdout })
+}
+
+fn expect_refusal(script: Str, message: Str) {
+  expect_run("compile -", script, CommandResult { exit_code: 1, stderr: "-:{message}\n" })
+}
+
+fn expect_replay(script: Str, options: Str, stdout: Str, stderr: Str = "", exit_code: u8 = 0) {
+  expect_run("replay - {options}", script, CommandResult { exit_code, stdout, stderr })
+}
+
 test "a mistake is reported with its file and line" with scenarios {
   with_tool(() => {
     write_file("bad.obs", "do \"SLEW\"\nbreak\n")
@@ -24,15 +40,17 @@ test "a mistake is reported with its file and line" with scenarios {
 }
 
 test "lines that end with a carriage return aren't lost in a comment" with scenarios {
-  with_tool(() => {
-    script = "do \"EXPOSE\"  # The last one.\rdo \"PARK\"\r"
-    expect run_command("replay -", input: script).stdout == """
+  script = "do \"EXPOSE\"  # The last one.\rdo \"PARK\"\r"
+  expect_replay(
+    script,
+    "",
+    """
       1  EXPOSE  ok  line 1
       2  PARK    ok  line 2
       stop ok: 0 setups succeeded, 0 cleanups attempted
 
-      """
-  })
+      """,
+  )
 }
 
 test "a script that can't be read exits with 2" with scenarios {
@@ -43,41 +61,37 @@ test "a script that can't be read exits with 2" with scenarios {
 }
 
 test "compile prints the sequence" with scenarios {
-  with_tool(() => {
-    expect run_command("compile -", input: `do "PARK"`).stdout == """
-        send "PARK" on-fail failed                                # line 1
-        stop ok
-      failed:
-        stop failed
+  script = `do "PARK"`
+  expect_sequence(script, """
+      send "PARK" on-fail failed                                # line 1
+      stop ok
+    failed:
+      stop failed
 
-      """
-  })
+    """)
 }
 
 test "replay fails the chosen steps and commands" with scenarios {
-  with_tool(() => {
-    answers = `--answer "MORE TARGETS=yes" --answer "NEEDS REFERENCE=yes"`
-    expect run_command(`replay night.obs --fail 7 --fail-command "ARC LAMP OFF" ` + answers)
-      == CommandResult {
-        stdout: """
-          1  SHUTTER OPEN     ok      line 2, sets up shutter
-          2  MORE TARGETS     yes     line 4
-          3  ARC LAMP ON      ok      line 6, sets up lamp
-          4  EXPOSE ARC       ok      line 7
-          5  CLOUDS           no      line 8
-          6  NEEDS REFERENCE  yes     line 9
-          7  EXPOSE TARGET    FAILED  line 11
-          8  ARC LAMP OFF     FAILED  cleans up lamp
-          9  SHUTTER CLOSE    ok      cleans up shutter
-          stop failed: 2 setups succeeded, 2 cleanups attempted
-          check lamp by hand: its cleanup failed at step 8
+  options = `--fail 7 --fail-command "ARC LAMP OFF" `
+    + `--answer "MORE TARGETS=yes" --answer "NEEDS REFERENCE=yes"`
+  expect_replay(night, options, """
+    1  SHUTTER OPEN     ok      line 2, sets up shutter
+    2  MORE TARGETS     yes     line 4
+    3  ARC LAMP ON      ok      line 6, sets up lamp
+    4  EXPOSE ARC       ok      line 7
+    5  CLOUDS           no      line 8
+    6  NEEDS REFERENCE  yes     line 9
+    7  EXPOSE TARGET    FAILED  line 11
+    8  ARC LAMP OFF     FAILED  cleans up lamp
+    9  SHUTTER CLOSE    ok      cleans up shutter
+    stop failed: 2 setups succeeded, 2 cleanups attempted
+    check lamp by hand: its cleanup failed at step 8
 
-          """,
-      }
+    """)
+}
 
-    expect run_command("replay -")
-      == CommandResult { stdout: "stop ok: 0 setups succeeded, 0 cleanups attempted\n" }
-  })
+test "an empty script replays as just its stop" with scenarios {
+  expect_replay("", "", "stop ok: 0 setups succeeded, 0 cleanups attempted\n")
 }
 
 test "answers are used in order, and a question may have = in it" with scenarios {
@@ -115,61 +129,51 @@ const clouds = """
   """
 
 test "a replay says that an answer went unused, and still exits with 0" with scenarios {
-  with_tool(() => {
-    expect run_command("replay - --answer CLOUDS=yes", input: clouds) == CommandResult {
-      stdout: """
-        1  DOME OPEN     ok  line 1, sets up dome
-        2  MORE TARGETS  no  line 2
-        3  PARK          ok  line 8
-        4  DOME CLOSE    ok  cleans up dome
-        stop ok: 1 setup succeeded, 1 cleanup attempted
+  stdout = """
+    1  DOME OPEN     ok  line 1, sets up dome
+    2  MORE TARGETS  no  line 2
+    3  PARK          ok  line 8
+    4  DOME CLOSE    ok  cleans up dome
+    stop ok: 1 setup succeeded, 1 cleanup attempted
 
-        """,
-      stderr: "closeout: --answer: this run used 0 of 1 for \"CLOUDS\"\n",
-    }
-  })
+    """
+  stderr = "closeout: --answer: this run used 0 of 1 for \"CLOUDS\"\n"
+  expect_replay(clouds, "--answer CLOUDS=yes", stdout, stderr)
 }
 
 test "a question's options count together, and it uses no answer when it fails" with scenarios {
   options = `--answer CLOUDS=no --answer "MORE TARGETS=yes,yes" --answer CLOUDS=yes --fail 6`
-  with_tool(() => {
-    expect run_command("replay - {options}", input: clouds) == CommandResult {
-      stdout: """
-        1  DOME OPEN     ok      line 1, sets up dome
-        2  MORE TARGETS  yes     line 2
-        3  CLOUDS        no      line 3
-        4  EXPOSE        ok      line 6
-        5  MORE TARGETS  yes     line 2
-        6  CLOUDS        FAILED  line 3
-        7  DOME CLOSE    ok      cleans up dome
-        stop failed: 1 setup succeeded, 1 cleanup attempted
+  stdout = """
+    1  DOME OPEN     ok      line 1, sets up dome
+    2  MORE TARGETS  yes     line 2
+    3  CLOUDS        no      line 3
+    4  EXPOSE        ok      line 6
+    5  MORE TARGETS  yes     line 2
+    6  CLOUDS        FAILED  line 3
+    7  DOME CLOSE    ok      cleans up dome
+    stop failed: 1 setup succeeded, 1 cleanup attempted
 
-        """,
-      stderr: "closeout: --answer: this run used 1 of 2 for \"CLOUDS\"\n",
-    }
-  })
+    """
+  stderr = "closeout: --answer: this run used 1 of 2 for \"CLOUDS\"\n"
+  expect_replay(clouds, options, stdout, stderr)
 }
 
 test "an unused failure is reported after the unused answers" with scenarios {
   options = `--answer "MORE TARGETS=yes,yes,no" --answer CLOUDS=yes --fail 9`
-  with_tool(() => {
-    expect run_command("replay - {options}", input: clouds) == CommandResult {
-      exit_code: 2,
-      stdout: """
-        1  DOME OPEN     ok   line 1, sets up dome
-        2  MORE TARGETS  yes  line 2
-        3  CLOUDS        yes  line 3
-        4  DOME CLOSE    ok   cleans up dome
-        stop ok: 1 setup succeeded, 1 cleanup attempted
+  stdout = """
+    1  DOME OPEN     ok   line 1, sets up dome
+    2  MORE TARGETS  yes  line 2
+    3  CLOUDS        yes  line 3
+    4  DOME CLOSE    ok   cleans up dome
+    stop ok: 1 setup succeeded, 1 cleanup attempted
 
-        """,
-      stderr: """
-        closeout: --answer: this run used 1 of 3 for "MORE TARGETS"
-        closeout: --fail: this run has no step 9
+    """
+  stderr = """
+    closeout: --answer: this run used 1 of 3 for "MORE TARGETS"
+    closeout: --fail: this run has no step 9
 
-        """,
-    }
-  })
+    """
+  expect_replay(clouds, options, stdout, stderr, exit_code: 2)
 }
 
 test "a replay reports just the options that it didn't use up" (seed: u32) with scenarios {
@@ -208,12 +212,6 @@ test "a replay reports just the options that it didn't use up" (seed: u32) with 
     result = run_command("replay - {options.join(" ")}", input: script.source())
     expect result.stderr == stderr
     expect result.exit_code == if steps < failing_step { 2 } else { 0 }
-  })
-}
-
-fn expect_replay(script: Str, options: Str, stdout: Str, stderr: Str = "") {
-  with_tool(() => {
-    expect run_command("replay - {options}", input: script) == CommandResult { stdout, stderr }
   })
 }
 
@@ -359,13 +357,6 @@ test "a fail statement that's caught has no row, and isn't counted" with scenari
 
       """,
   )
-}
-
-fn expect_refusal(script: Str, message: Str) {
-  with_tool(() => {
-    expect run_command("compile -", input: script)
-      == CommandResult { exit_code: 1, stderr: "-:{message}\n" }
-  })
 }
 
 test "a recover block that no failure reaches is refused" with scenarios {
@@ -550,7 +541,7 @@ test "each Spanish letter keeps its case, and commands are sent as written" with
     setup áéíóúüñ_ÁÉÍÓÚÜÑ "GUIDER ON" cleanup "GUIDER OFF"
     do "EXPOSE"
     """
-  stdout = """
+  expect_sequence(script, """
       send "CÁMARA ON" on-fail failed                           # line 1, sets up Ñandú
       send "GUIDER ON" on-fail cleanup_Nandu                    # line 2, sets up áéíóúüñ_ÁÉÍÓÚÜÑ
       send "EXPOSE" on-fail cleanup_aeiouun_AEIOUUN             # line 3
@@ -564,10 +555,7 @@ test "each Spanish letter keeps its case, and commands are sent as written" with
     failed:
       stop failed
 
-    """
-  with_tool(() => {
-    expect run_command("compile -", input: script) == CommandResult { stdout }
-  })
+    """)
 }
 
 test "a replay spells names as the script does" with scenarios {
@@ -694,12 +682,6 @@ test "a setup that's refused is told of the one that's really still waiting" wit
     setup lamp "LAMP LOW" cleanup "LAMP OFF"
     """
   expect_refusal(script, "11: lamp may still be waiting for its cleanup, from line 6")
-}
-
-fn expect_sequence(script: Str, stdout: Str) {
-  with_tool(() => {
-    expect run_command("compile -", input: script) == CommandResult { stdout }
-  })
 }
 
 test "leaving an outer loop by name cleans up both passes" with scenarios {
@@ -944,8 +926,5 @@ test "a misspelled question is refused before anything is replayed" with scenari
     do "EXPOSE"
     """
   stderr = "closeout: --answer: the script never asks \"CLUODS\"\n"
-  with_tool(() => {
-    expect run_command("replay - --answer CLUODS=yes", input: script)
-      == CommandResult { exit_code: 2, stderr }
-  })
+  expect_replay(script, "--answer CLUODS=yes", "", stderr, exit_code: 2)
 }
