@@ -1,9 +1,8 @@
 // Tries rule 5 of NOTES.md on made-up scripts, for each flag and each place that reads it.
-import ./compiler
 import ./paths { ExitSite, Origin, Survey }
-import ./samples { seeds_from }
 import ./script { Duty }
 import ./sequence { Flag, Sequence, Target }
+import ./trials { compile_batch }
 
 pub fn flags_of(sequence: Sequence) -> Set<Flag> {
   Set.of(sequence.instructions.filter_map(instruction => instruction.flag()))
@@ -11,10 +10,8 @@ pub fn flags_of(sequence: Sequence) -> Set<Flag> {
 
 test "a duty has a flag exactly when paths disagree about it" (seed: u32) {
   set_time_limit(120s)
-  for script_seed in seeds_from(seed) {
-    script = samples.make_up(script_seed)
-    sequence = (compiler.compile(script.source()).sequence) catch _ { continue }
-
+  for trial in compile_batch(seed).accepted {
+    sequence = trial.verified.sequence
     var flagged = Set<(Text, Text)>()
     for instruction in sequence.instructions {
       if instruction is :write(flag, _) | :jump_unless(flag, _) {
@@ -23,7 +20,7 @@ test "a duty has a flag exactly when paths disagree about it" (seed: u32) {
       }
     }
 
-    expect flagged == paths.survey(script).disputed()
+    expect flagged == paths.survey(trial.script).disputed()
   }
 }
 
@@ -122,10 +119,9 @@ fn is_in_doubt(site: ExitSite, duty: Duty) -> Bool {
 
 test "each exit reads just the flags for what its own paths disagree about" (seed: u32) {
   set_time_limit(120s)
-  for script_seed in seeds_from(seed) {
-    script = samples.make_up(script_seed)
-    sequence = (compiler.compile(script.source()).sequence) catch _ { continue }
-    survey = paths.survey(script)
+  for trial in compile_batch(seed).accepted {
+    sequence = trial.verified.sequence
+    survey = paths.survey(trial.script)
 
     for (origin, start) in origins(sequence, survey) {
       sites = exits_after(survey, origin)
@@ -173,11 +169,8 @@ test "every flag decides something, as one jump finds it set in some runs and cl
   seed: u32,
 ) {
   set_time_limit(120s)
-  for script_seed in seeds_from(seed) {
-    sequence = (compiler.compile(samples.make_up(script_seed).source()).sequence) catch _ {
-      continue
-    }
-
+  for trial in compile_batch(seed).accepted {
+    sequence = trial.verified.sequence
     all = readings(sequence)
     for flag in flags_of(sequence) {
       expect all.any(((each, at, value)) => each == flag and all.has((flag, at, not value)))

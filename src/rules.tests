@@ -6,9 +6,10 @@ import ./listing
 import ./model { Bench }
 import ./paths
 import ./replay { Plan }
-import ./samples { Body, seeds_from }
+import ./samples { Body }
 import ./sequence { Flag, Sequence, Target }
 import ./transcript
+import ./trials { Accepted, Refused, compile_batch }
 import ./verifier { Verified }
 
 fn made_up_answers(sequence: Sequence, edit rng: random.Rng) -> Map<Text, List<Bool>> {
@@ -20,11 +21,6 @@ fn made_up_answers(sequence: Sequence, edit rng: random.Rng) -> Map<Text, List<B
   }
 
   answers
-}
-
-// Commands with the same text can only share an instruction if they're on one line.
-fn sometimes_on_one_line(source: Str, seed: Int) -> Text {
-  if seed % 8 < 2 { source.replace("\n", " ") } else { source }
 }
 
 fn plan_for(bench: Bench) -> Plan {
@@ -65,16 +61,12 @@ fn made_up_benches(script: Body, sequence: Sequence, edit rng: random.Rng) -> Li
 
 test "the script, its listing and its replay agree, whichever commands fail" (seed: u32) {
   set_time_limit(120s)
-  for script_seed in seeds_from(seed) {
-    script = samples.make_up(script_seed)
-    verified = compiler.compile(sometimes_on_one_line(script.source(), script_seed)) catch _ {
-      continue
-    }
-
+  for trial in compile_batch(seed, :sometimes_on_one_line).accepted {
+    Accepted { script, verified, .. } = trial
     text = listing.print(verified.sequence)
     all_flags = flags_of(verified.sequence)
 
-    var rng = random.new(script_seed)
+    var rng = random.new(trial.seed)
     for bench in made_up_benches(script, verified.sequence, edit rng) {
       expected = model.interpret(script, bench)
       expect replayed(verified, bench, leftover_flags: all_flags.filter(_ => rng.chance(0.5)))
@@ -96,12 +88,11 @@ fn lines_of(script: Body, keyword: Str, ids: [Int]) -> Map<Int, Int> {
 
 test "a replay's table marks and counts just the failures that are caught" (seed: u32) {
   set_time_limit(120s)
-  for script_seed in seeds_from(seed) {
-    script = samples.make_up(script_seed)
-    verified = compiler.compile(script.source()) catch _ { continue }
+  for trial in compile_batch(seed).accepted {
+    Accepted { script, verified, .. } = trial
     lines = lines_of(script, "try", script.tries())
 
-    var rng = random.new(script_seed)
+    var rng = random.new(trial.seed)
     for bench in made_up_benches(script, verified.sequence, edit rng) {
       run = replay.replay(verified, plan_for(bench))
       table = transcript.print(run, verified.sequence.duties)
@@ -127,10 +118,8 @@ fn past_jumps(sequence: Sequence, at: Target) -> Target {
 }
 
 test "no two instructions do the same thing and go on to the same places" (seed: u32) {
-  for script_seed in seeds_from(seed) {
-    source = sometimes_on_one_line(samples.make_up(script_seed).source(), script_seed)
-    sequence = (compiler.compile(source).sequence) catch _ { continue }
-
+  for trial in compile_batch(seed, :sometimes_on_one_line).accepted {
+    sequence = trial.verified.sequence
     var seen = Set<Text>()
     for at, instruction in sequence.instructions {
       if instruction is :jump(_) { continue }
@@ -142,58 +131,45 @@ test "no two instructions do the same thing and go on to the same places" (seed:
 
 test "a script is only refused for a fault that it has" (seed: u32) {
   set_time_limit(120s)
-  for script_seed in seeds_from(seed) {
-    script = samples.make_up(script_seed)
+  batch = compile_batch(seed)
+  for Refused { script, mistake } in batch.refused {
     survey = paths.survey(script)
-    _ = compiler.compile(script.source()) catch mistake {
-      expect match mistake.message.words().list() {
-        [_, "may", "still", ..] => survey.sets_up_twice()
-        ["nothing", "named", ..] => survey.has_empty_hand()
-        ["paths", "that", "meet", ..] => {
-          names = (mistake.message.cut(':').1 else "").split(',').map(name => name.trim())
-          names.all(name => names.any(older => survey.orders.has((older, name))))
-        }
-        else => false
+    expect match mistake.message.words().list() {
+      [_, "may", "still", ..] => survey.sets_up_twice()
+      ["nothing", "named", ..] => survey.has_empty_hand()
+      ["paths", "that", "meet", ..] => {
+        names = (mistake.message.cut(':').1 else "").split(',').map(name => name.trim())
+        names.all(name => names.any(older => survey.orders.has((older, name))))
       }
-
-      continue
+      else => false
     }
+  }
 
+  for trial in batch.accepted {
+    survey = paths.survey(trial.script)
     expect not survey.sets_up_twice() and not survey.has_empty_hand()
   }
 }
 
 test "the setup that may still be waiting is one that some path leaves waiting there" (seed: u32) {
   set_time_limit(120s)
-  has_rivals = each(true, false)
-  for script_seed in seeds_from(seed) {
-    script = if has_rivals {
-      samples.make_up_rivals(script_seed)
-    } else {
-      samples.make_up(script_seed)
-    }
-
-    _ = compiler.compile(script.source()) catch mistake {
-      blamed =
-        mistake.message.cut_text("still be waiting for its cleanup, from line ").1 else continue
-      waiting = paths.survey(script).waiting
-      lines = lines_of(script, "setup", waiting.keys().sorted())
-      expect waiting.any((id, earlier) => {
-        lines[id] == mistake.line and earlier.any(other => lines[other] == blamed.to_int())
-      })
-
-      continue
-    }
+  for Refused { script, mistake } in compile_batch(seed, each(:with_rivals, :usual)).refused {
+    blamed =
+      mistake.message.cut_text("still be waiting for its cleanup, from line ").1 else continue
+    waiting = paths.survey(script).waiting
+    lines = lines_of(script, "setup", waiting.keys().sorted())
+    expect waiting.any((id, earlier) => {
+      lines[id] == mistake.line and earlier.any(other => lines[other] == blamed.to_int())
+    })
   }
 }
 
 // The verifier takes this list on trust, so a pair too many would let a wrong order through.
 test "a duty may only overtake a newer one that a hand can part it from" (seed: u32) {
   set_time_limit(120s)
-  for script_seed in seeds_from(seed) {
-    script = samples.make_up(script_seed)
+  for trial in compile_batch(seed).accepted {
+    Accepted { script, verified, .. } = trial
     source = script.source()
-    verified = compiler.compile(source) catch _ { continue }
     survey = paths.survey(script)
     for pair in verified.overtakings {
       older = verified.sequence.duties[pair.older]
@@ -209,12 +185,8 @@ test "a duty may only overtake a newer one that a hand can part it from" (seed: 
 }
 
 test "labels and flags are plain ASCII" (seed: u32) {
-  for script_seed in seeds_from(seed) {
-    sequence = (compiler.compile(samples.make_up(script_seed).source()).sequence) catch _ {
-      continue
-    }
-
-    for line in listing.print(sequence).lines() {
+  for trial in compile_batch(seed).accepted {
+    for line in listing.print(trial.verified.sequence).lines() {
       words = model.words_of(line)
       is_command = words is ["send" | "ask", ..]
       expect words[if is_command { 2 } else { 0 }..].all(word => word.bytes.is_ascii())

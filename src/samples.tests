@@ -41,13 +41,6 @@ type Author {
 // Any kind of statement may send these. They include a cleanup, and what a listing has to quote.
 const stock_commands: List<Text> = ["AGAIN", "AGAIN", "OFF a", `SAY "A\B" #1 on-fail done: \`]
 
-// Each generated seed stands for this many scripts.
-const scripts_per_seed = 16
-
-pub fn seeds_from(seed: u32) -> List<Int> {
-  List.filled_by(scripts_per_seed, i => Int(seed) * scripts_per_seed + i)
-}
-
 pub fn make_up(seed: Int) -> Body {
   var author = Author {
     rng: random.new(seed),
