@@ -19,7 +19,7 @@ test "a failure may be followed by cleanups, flags and jumps" {
   ])
 }
 
-test "a way from a failure to stop ok is caught" {
+test "a way from a failure to stop ok is rejected" {
   expect not passes_with([:stop(:ok)])
   expect not passes_with([:jump(1)])
   expect not passes_with([:clean_up(0, 4), :stop(:ok), :stop(:failed)])
@@ -27,12 +27,12 @@ test "a way from a failure to stop ok is caught" {
   expect not passes_with([:jump_unless(:owed(0), 4), :stop(:failed), :stop(:ok)])
 }
 
-test "more work after a failure is caught" {
+test "more work after a failure is rejected" {
   command = each<Instruction>(:run(work, 3), :set_up(0, work, 3), :ask(work, 3, 3))
   expect not passes_with([command, :stop(:failed)])
 }
 
-test "a failure that never reaches a stop is caught" {
+test "a failure that never reaches a stop is rejected" {
   expect not passes_with([:jump(2)])
   expect not passes_with([:clean_up(0, 2), :stop(:failed)])
   expect not passes_with([:write(:owed(0), false)]) and not passes_with([])

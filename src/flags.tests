@@ -1,5 +1,5 @@
 // Tries rule 5 of NOTES.md on made-up scripts, for each flag and each place that reads it.
-import ./paths { ExitSite, Origin, Survey }
+import ./paths { ExitSite, Origin, Walk }
 import ./script { Duty }
 import ./sequence { Flag, Sequence, Target }
 import ./trials { compile_batch }
@@ -20,7 +20,7 @@ test "a duty has a flag exactly when paths disagree about it" (seed: u32) {
       }
     }
 
-    expect flagged == paths.survey(trial.script).disputed()
+    expect flagged == paths.walk(trial.script).disputed()
   }
 }
 
@@ -43,8 +43,8 @@ fn needed_decision(site: ExitSite, duty: Duty) -> Decision? {
 }
 
 // Returns the exits that a run takes before its next command.
-fn exits_after(survey: Survey, origin: Origin) -> List<ExitSite> {
-  survey.exits.values().filter(site => site.paths.any(path => path.origin == origin))
+fn exits_after(walk: Walk, origin: Origin) -> List<ExitSite> {
+  walk.exits.values().filter(site => site.paths.any(path => path.origin == origin))
 }
 
 // Returns the decisions from here to the next command, and where their cleanups go if they fail.
@@ -80,8 +80,8 @@ fn decisions_from(sequence: Sequence, start: Target) -> (List<Decision>, List<Ta
 
 // Returns where the sequence goes after each reply to each command. A made-up script has at most
 // one command on a line, and their ids are in the order of their lines.
-fn origins(sequence: Sequence, survey: Survey) -> List<(Origin, Target)> {
-  ids = survey.exits.keys().filter(id => not exits_after(survey, :failure(id)).is_empty()).sorted()
+fn origins(sequence: Sequence, walk: Walk) -> List<(Origin, Target)> {
+  ids = walk.exits.keys().filter(id => not exits_after(walk, :failure(id)).is_empty()).sorted()
 
   var commands = List<(Int, Target)>()
   for at, instruction in sequence.instructions {
@@ -121,10 +121,10 @@ test "each exit reads just the flags for what its own paths disagree about" (see
   set_time_limit(120s)
   for trial in compile_batch(seed).accepted {
     sequence = trial.verified.sequence
-    survey = paths.survey(trial.script)
+    walk = paths.walk(trial.script)
 
-    for (origin, start) in origins(sequence, survey) {
-      sites = exits_after(survey, origin)
+    for (origin, start) in origins(sequence, walk) {
+      sites = exits_after(walk, origin)
       needed =
         sites.flat_map(site => sequence.duties.filter_map(duty => needed_decision(site, duty)))
       (decisions, failures) = decisions_from(sequence, start)

@@ -37,7 +37,7 @@ fn closing(first: DutyId, first_after_failure: DutyId) -> List<Instruction> {
 
 const early_shutter = Overtaking { older: shutter, newer: lamp }
 
-test "cleaning up the older setup first is caught" {
+test "cleaning up the older setup first is rejected" {
   expect passes(closing(lamp, lamp))
   expect not passes(closing(shutter, lamp))
   expect not passes(closing(lamp, shutter))
@@ -68,7 +68,7 @@ fn meeting(first: DutyId) -> List<Instruction> {
   ]
 }
 
-test "an order that's wrong on just one of two paths is caught" {
+test "an order that's wrong on just one of two paths is rejected" {
   expect passes(meeting(shutter))
   expect not passes(meeting(lamp))
 }

@@ -24,7 +24,8 @@ pub fn ExitSite.holders(self, duty: Duty) -> List<Int?> {
   })
 }
 
-pub type Survey {
+// What following the paths has found, and where it has got to.
+pub type Walk {
   pub readonly exits: Map<Int, ExitSite> = Map(),
   // Whether some path has had something to hand over, for each `hand`.
   hands: Map<Int, Bool> = Map(),
@@ -37,18 +38,18 @@ pub type Survey {
   pub readonly orders: Set<(Text, Text)> = Set(),
 }
 
-pub fn survey(script: Body) -> Survey {
-  var survey = Survey {}
-  _ = survey.body(script, 0, Set.of([Trail { promises: [], origin: :start }]))
-  survey
+pub fn walk(script: Body) -> Walk {
+  var walk = Walk {}
+  _ = walk.body(script, 0, Set.of([Trail { promises: [], origin: :start }]))
+  walk
 }
 
-pub fn Survey.sets_up_twice(self) -> Bool { @waiting.any((_, earlier) => not earlier.is_empty()) }
+pub fn Walk.sets_up_twice(self) -> Bool { @waiting.any((_, earlier) => not earlier.is_empty()) }
 
-pub fn Survey.has_empty_hand(self) -> Bool { @hands.any((_, is_used) => not is_used) }
+pub fn Walk.has_empty_hand(self) -> Bool { @hands.any((_, is_used) => not is_used) }
 
 // Returns the name and cleanup of each promise that's due on only some of the paths to an exit.
-pub fn Survey.disputed(self) -> Set<(Text, Text)> {
+pub fn Walk.disputed(self) -> Set<(Text, Text)> {
   var disputed = Set<(Text, Text)>()
   for _, site in @exits {
     due = site.paths.map(path => {
@@ -63,23 +64,23 @@ pub fn Survey.disputed(self) -> Set<(Text, Text)> {
   disputed
 }
 
-fn Survey.body(edit self, body: Body, level: Int, take paths: Paths) -> Paths {
+fn Walk.body(edit self, body: Body, level: Int, take paths: Paths) -> Paths {
   for piece in body.pieces { paths = @piece(piece, level, paths) }
   @leave(body.id, level, paths)
 }
 
-fn Survey.leave(edit self, id: Int, level: Int, paths: Paths) -> Paths {
+fn Walk.leave(edit self, id: Int, level: Int, paths: Paths) -> Paths {
   @exits.get_or_insert(id, ExitSite { level, paths: Set() }).paths.add_all(paths)
   changed(paths, promises => promises.filter(promise => promise.holder < level))
 }
 
 // Returns the paths on which a command succeeds. Its failure is an exit.
-fn Survey.send(edit self, id: Int, paths: Paths) -> Paths {
+fn Walk.send(edit self, id: Int, paths: Paths) -> Paths {
   @take_exit(id, @on_failure, since(paths, :failure(id)))
   since(paths, :success(id))
 }
 
-fn Survey.take_exit(edit self, id: Int, exit: Exit, paths: Paths) {
+fn Walk.take_exit(edit self, id: Int, exit: Exit, paths: Paths) {
   left = @leave(id, level_left_by(exit), paths)
   @jumps.get_or_insert(exit, Set()).add_all(left)
 }
@@ -92,7 +93,7 @@ fn changed(paths: Paths, change: fn([Promise]) -> List<Promise>) -> Paths {
   Set.of(paths.map(path => Trail { promises: change(path.promises), origin: path.origin }))
 }
 
-fn Survey.piece(edit self, piece: Piece, level: Int, paths: Paths) -> Paths {
+fn Walk.piece(edit self, piece: Piece, level: Int, paths: Paths) -> Paths {
   match piece {
     :work(id, _) => @send(id, paths)
     :setup(id, name, _, cleanup) => {

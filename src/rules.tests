@@ -133,21 +133,21 @@ test "a script is only refused for a fault that it has" (seed: u32) {
   set_time_limit(120s)
   batch = compile_batch(seed)
   for Refused { script, mistake } in batch.refused {
-    survey = paths.survey(script)
+    walk = paths.walk(script)
     expect match mistake.message.words().list() {
-      [_, "may", "still", ..] => survey.sets_up_twice()
-      ["nothing", "named", ..] => survey.has_empty_hand()
+      [_, "may", "still", ..] => walk.sets_up_twice()
+      ["nothing", "named", ..] => walk.has_empty_hand()
       ["paths", "that", "meet", ..] => {
         names = (mistake.message.cut(':').1 else "").split(',').map(name => name.trim())
-        names.all(name => names.any(older => survey.orders.has((older, name))))
+        names.all(name => names.any(older => walk.orders.has((older, name))))
       }
       else => false
     }
   }
 
   for trial in batch.accepted {
-    survey = paths.survey(trial.script)
-    expect not survey.sets_up_twice() and not survey.has_empty_hand()
+    walk = paths.walk(trial.script)
+    expect not walk.sets_up_twice() and not walk.has_empty_hand()
   }
 }
 
@@ -156,7 +156,7 @@ test "the setup that may still be waiting is one that some path leaves waiting t
   for Refused { script, mistake } in compile_batch(seed, each(:with_rivals, :usual)).refused {
     blamed =
       mistake.message.cut_text("still be waiting for its cleanup, from line ").1 else continue
-    waiting = paths.survey(script).waiting
+    waiting = paths.walk(script).waiting
     lines = lines_of(script, "setup", waiting.keys().sorted())
     expect waiting.any((id, earlier) => {
       lines[id] == mistake.line and earlier.any(other => lines[other] == blamed.to_int())
@@ -170,13 +170,13 @@ test "a duty may only overtake a newer one that a hand can part it from" (seed: 
   for trial in compile_batch(seed).accepted {
     Accepted { script, verified, .. } = trial
     source = script.source()
-    survey = paths.survey(script)
+    walk = paths.walk(script)
     for pair in verified.overtakings {
       older = verified.sequence.duties[pair.older]
       newer = verified.sequence.duties[pair.newer]
       expect source.contains("hand {older.name} ") or source.contains("hand {newer.name} ")
-      expect survey.orders.has((older.name, newer.name))
-      expect survey.exits.any((_, site) => {
+      expect walk.orders.has((older.name, newer.name))
+      expect walk.exits.any((_, site) => {
         site.holders(older).any(holder => holder is some(level) and level >= site.level)
           and site.holders(newer).any(holder => holder is some(level) and level < site.level)
       })

@@ -44,32 +44,32 @@ fn passes_with(at: Target, instruction: Instruction) -> Bool {
 
 test "a sound sequence passes" { expect passes(sound) }
 
-test "a missed cleanup is caught" {
+test "a missed cleanup is rejected" {
   expect not passes_with(3, :jump(4))
   expect not passes_with(5, :jump(6))
   expect not passes_with(4, :run(wanted, 7))
   expect not passes_with(4, :jump_unless(:held_within(0, 1), 6))
 }
 
-test "a cleanup that isn't owed is caught" {
+test "a cleanup that isn't owed is rejected" {
   expect not passes_with(0, :jump(1))  // An earlier script may have set the flag.
   expect not passes_with(2, :set_up(0, on, 5))
   expect not passes_with(5, :clean_up(0, 5))
   expect not passes_with(6, :jump(4))
 }
 
-test "a flag that's read when it doesn't match what's owed is caught" {
+test "a flag that's read when it doesn't match what's owed is rejected" {
   expect passes([:write(:owed(0), false), :jump_unless(:owed(0), 2), :stop(:ok)])
   expect not passes([:write(:owed(0), true), :jump_unless(:owed(0), 2), :stop(:ok)])
 }
 
-test "a second setup before the cleanup is caught" { expect not passes_with(3, :jump(2)) }
+test "a second setup before the cleanup is rejected" { expect not passes_with(3, :jump(2)) }
 
-test "a run that leaves the sequence is caught" {
+test "a run that leaves the sequence is rejected" {
   expect not passes_with(7, :jump(-1)) and not passes(sound[..7]) and not passes([])
 }
 
-test "a failure that's ignored is caught, even if every cleanup is attempted" {
+test "a failure that's ignored is rejected, even if every cleanup is attempted" {
   expect not passes_with(1, :ask(wanted, 4, 6))
   expect not passes_with(2, :set_up(0, on, 6))
   expect not passes_with(5, :clean_up(0, 6))
