@@ -9,12 +9,14 @@ pub type NodeId = Int
 pub data Node { instruction: Instruction, next: NodeId? }
 
 // A node comes after those that it leads to, except for a jump, which closes a loop.
-pub type Graph { pub readonly nodes: List<Node>, ids: Map<Node, NodeId> }
+pub type Graph { pub readonly nodes: List<Node>, pub readonly start: NodeId }
 
-pub fn Graph.new() -> Graph { Graph { nodes: [], ids: Map() } }
+pub type Builder { nodes: List<Node>, ids: Map<Node, NodeId> }
+
+pub fn Builder.new() -> Builder { Builder { nodes: [], ids: Map() } }
 
 // Returns the existing node, if there's one like this. With many duties open, this is the hot spot.
-pub inline fn Graph.add(edit self, take instruction: Instruction, next: NodeId?) -> NodeId {
+pub inline fn Builder.add(edit self, take instruction: Instruction, next: NodeId?) -> NodeId {
   node = Node { instruction, next }
   if @ids.get(node) is some(id) { return id }
   @ids[node] = @nodes.size
@@ -23,13 +25,15 @@ pub inline fn Graph.add(edit self, take instruction: Instruction, next: NodeId?)
 }
 
 // Adds a jump to a node that doesn't exist yet. Pass it to `aim` once that does.
-pub fn Graph.add_jump(edit self) -> NodeId {
+pub fn Builder.add_jump(edit self) -> NodeId {
   id = @nodes.size
   @nodes.push(Node { instruction: :jump(id), next: none })
   id
 }
 
-pub fn Graph.aim(edit self, jump: NodeId, to: NodeId) { @nodes[jump].instruction = :jump(to) }
+pub fn Builder.aim(edit self, jump: NodeId, to: NodeId) { @nodes[jump].instruction = :jump(to) }
+
+pub fn Builder.finish(take self, start: NodeId) -> Graph { Graph { nodes: take @nodes, start } }
 
 pub fn Node.successors(self) -> List<NodeId> {
   var successors = @instruction.targets()
@@ -38,8 +42,8 @@ pub fn Node.successors(self) -> List<NodeId> {
 }
 
 // A retry's jump may lead to another, if its try block starts with a loop or a try.
-pub fn past_jumps(nodes: [Node], id: NodeId) -> NodeId {
+pub fn Graph.past_jumps(self, id: NodeId) -> NodeId {
   var at = id
-  while nodes[at].instruction is :jump(to) { at = to }
+  while @nodes[at].instruction is :jump(to) { at = to }
   at
 }

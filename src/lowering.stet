@@ -1,20 +1,19 @@
 // Turns each step into instructions, with the cleanups that its exits call for.
 import ./debts { Debt, Debts, after_leaving }
 import ./flow { Flow, Step, StepId }
-import ./graph { Graph, NodeId }
+import ./graph { Builder, Graph, NodeId }
 import ./script { Duty, DutyId, Level }
 import ./sequence { Flag }
 
 type Lowering {
   duties: [Duty],
   flags: [List<Flag>],  // These are the ones that are tested somewhere, by duty.
-  graph: Graph = Graph.new(),
+  graph: Builder = Builder.new(),
   // Where each step that's been lowered begins, or none if no path reaches it.
   entries: List<NodeId?> = [],
 }
 
-// Returns the graph and its first node.
-pub fn lower(flow: Flow, owed: [Debts?]) -> (Graph, NodeId) {
+pub fn lower(flow: Flow, owed: [Debts?]) -> Graph {
   flags = needed_flags(flow, owed)
   var lowering = Lowering { duties: flow.duties, flags }
   var loop_jumps = Map<StepId, NodeId>()
@@ -40,7 +39,7 @@ pub fn lower(flow: Flow, owed: [Debts?]) -> (Graph, NodeId) {
   var start = lowering.entry(flow.start)
   for duty in reverse 0..flow.duties.size { start = lowering.note_owed(duty, false, start) }
 
-  (lowering.graph, start)
+  lowering.graph.finish(start)
 }
 
 // Returns the flags that all have to be set for a debt to fall due on leaving the block at `level`.

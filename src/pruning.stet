@@ -1,14 +1,15 @@
 // Removes each write to a flag that no later jump can read, as on the way to a failed stop.
-import ./graph { Graph, Node, NodeId }
+import ./graph { Builder, Graph, Node, NodeId }
 import ./lanes { Lanes, width }
 import ./sequence { Flag }
 import ./worklist { Worklist }
 
-// Returns the smaller graph and its first node. Paths that only differed in such writes become one.
-pub fn without_dead_writes(nodes: [Node], start: NodeId) -> (Graph, NodeId) {
+// Paths that only differed in such writes become one.
+pub fn without_dead_writes(graph: Graph) -> Graph {
+  nodes = graph.nodes
   is_read = find_read_writes(nodes)
 
-  var pruned = Graph.new(), moved = List<NodeId>()
+  var pruned = Builder.new(), moved = List<NodeId>()
   for id, node in nodes {
     next = node.next.map(next => moved[next])
     moved.push(match node.instruction {
@@ -22,7 +23,7 @@ pub fn without_dead_writes(nodes: [Node], start: NodeId) -> (Graph, NodeId) {
     if node.instruction is :jump(to) { pruned.aim(moved[id], moved[to]) }
   }
 
-  (pruned, moved[start])
+  pruned.finish(moved[graph.start])
 }
 
 // Searches backward from each flag's readers, as far as the writes to that flag. Each search

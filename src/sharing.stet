@@ -1,34 +1,33 @@
 // Makes paths one if they only differ in which jumps they take to the same place. A retry's jump
 // leads to whatever starts its try block, and a loop or another retry may go back there too.
-import ./graph { Graph, Node, NodeId, past_jumps }
+import ./graph { Builder, Graph, NodeId }
 
-// Returns the smaller graph and its first node.
-pub fn with_shared_jumps(nodes: [Node], start: NodeId) -> (Graph, NodeId) {
-  var (shared, first) = share_once(nodes, start)
+pub fn with_shared_jumps(graph: Graph) -> Graph {
+  var shared = share_once(graph)
 
   // The nodes that two jumps lead to may have become one, and then so must those jumps.
-  var size = nodes.size
+  var size = graph.nodes.size
   while shared.nodes.size < size {
     size = shared.nodes.size
-    (shared, first) = share_once(shared.nodes, first)
+    shared = share_once(shared)
   }
 
-  (shared, first)
+  shared
 }
 
 // Gives each place that's jumped to a single jump, which every path to that place then takes.
-fn share_once(nodes: [Node], start: NodeId) -> (Graph, NodeId) {
-  var shared = Graph.new(), jumps = Map<NodeId, NodeId>()
-  for id, node in nodes {
+fn share_once(graph: Graph) -> Graph {
+  var shared = Builder.new(), jumps = Map<NodeId, NodeId>()
+  for id, node in graph.nodes {
     if node.instruction is :jump(_) {
-      _ = jumps.get_or_insert_by(past_jumps(nodes, id), () => shared.add_jump())
+      _ = jumps.get_or_insert_by(graph.past_jumps(id), () => shared.add_jump())
     }
   }
 
   var moved = List<NodeId>()
-  for id, node in nodes {
+  for id, node in graph.nodes {
     if node.instruction is :jump(_) {
-      moved.push(jumps[past_jumps(nodes, id)])
+      moved.push(jumps[graph.past_jumps(id)])
       continue
     }
 
@@ -38,5 +37,5 @@ fn share_once(nodes: [Node], start: NodeId) -> (Graph, NodeId) {
     moved.push(jumps.get(id) else added)
   }
 
-  (shared, moved[start])
+  shared.finish(moved[graph.start])
 }
