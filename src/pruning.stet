@@ -1,29 +1,17 @@
 // Removes each write to a flag that no later jump can read, as on the way to a failed stop.
-import ./graph { Builder, Graph, Node, NodeId }
+import ./graph { Graph, Node, NodeId }
 import ./lanes { Lanes, width }
 import ./sequence { Flag }
 import ./worklist { Worklist }
 
 // Paths that only differed in such writes become one.
 pub fn without_dead_writes(graph: Graph) -> Graph {
-  nodes = graph.nodes
-  is_read = find_read_writes(nodes)
-
-  var pruned = Builder.new(), moved = List<NodeId>()
-  for id, node in nodes {
-    next = node.next.map(next => moved[next])
-    moved.push(match node.instruction {
-      :write(_, _) if not is_read[id] => next else panic("a write has a next node")
-      :jump(_) => pruned.add_jump()
-      else => pruned.add(node.instruction.retargeted(target => moved[target]), next)
-    })
-  }
-
-  for id, node in nodes {
-    if node.instruction is :jump(to) { pruned.aim(moved[id], moved[to]) }
-  }
-
-  pruned.finish(moved[graph.start])
+  is_read = find_read_writes(graph.nodes)
+  graph.rebuilt(id => {
+    node = graph.nodes[id]
+    if node.instruction is not :write(_, _) or is_read[id] { return :kept }
+    :replaced_by(node.next else panic("a write has a next node"))
+  })
 }
 
 // Searches backward from each flag's readers, as far as the writes to that flag. Each search

@@ -1,6 +1,6 @@
 // Makes paths one if they only differ in which jumps they take to the same place. A retry's jump
 // leads to whatever starts its try block, and a loop or another retry may go back there too.
-import ./graph { Builder, Graph, NodeId }
+import ./graph { Graph, NodeId }
 
 pub fn with_shared_jumps(graph: Graph) -> Graph {
   var shared = share_once(graph)
@@ -17,25 +17,12 @@ pub fn with_shared_jumps(graph: Graph) -> Graph {
 
 // Gives each place that's jumped to a single jump, which every path to that place then takes.
 fn share_once(graph: Graph) -> Graph {
-  var shared = Builder.new(), jumps = Map<NodeId, NodeId>()
-  for id, node in graph.nodes {
-    if node.instruction is :jump(_) {
-      _ = jumps.get_or_insert_by(graph.past_jumps(id), () => shared.add_jump())
-    }
-  }
+  var first_jumps = Map<NodeId, NodeId>()
+  for (jump, _) in graph.jumps() { _ = first_jumps.get_or_insert(graph.past_jumps(jump), jump) }
 
-  var moved = List<NodeId>()
-  for id, node in graph.nodes {
-    if node.instruction is :jump(_) {
-      moved.push(jumps[graph.past_jumps(id)])
-      continue
-    }
-
-    next = node.next.map(next => moved[next])
-    added = shared.add(node.instruction.retargeted(target => moved[target]), next)
-    if jumps.get(id) is some(jump) { shared.aim(jump, added) }
-    moved.push(jumps.get(id) else added)
-  }
-
-  shared.finish(moved[graph.start])
+  graph.rebuilt(id => {
+    place = graph.past_jumps(id)
+    jump = first_jumps.get(place) else return :kept
+    if id == place { :entered_by(jump) } else if id == jump { :kept } else { :replaced_by(jump) }
+  })
 }
