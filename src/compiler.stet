@@ -15,8 +15,9 @@ pub fn compile(text: Str) -> Verified {
   flow = flows.build(parser.parse(text))
   owed = ownership.analyze(flow) catch fault { fail refusals.explain(fault, flow) }
   overtakings = overtaking.find_all(flow, owed)
-  draft = lowering.lower(flow, owed)
-  var graph = pruning.without_dead_writes(draft)
+  var graph = pruning.without_dead_writes(lowering.lower(flow, owed))
+
+  // Without a try, each loop has one jump and nothing else goes back, so this would only cost time.
   if flow.steps.any(step => step is :begin_try(_)) { graph = sharing.with_shared_jumps(graph) }
 
   instructions = layout.lay_out(graph)

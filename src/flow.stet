@@ -12,6 +12,8 @@ pub type Step =
   | hand(name: Text, to: Level, line: Int, next: StepId)
   | ask(Command, yes: StepId, no: StepId, caught: StepId?)
   | leave(Level, next: StepId)  // Leaves the block at this level, and those inside it.
+  // This sends nothing, and is only there for a `retry` to go back to. Lowering keeps one jump for
+  // each step that's gone back to, and the block's first step may be a loop that has its own.
   | begin_try(next: StepId)
   | go_around(start: StepId)  // Goes back to a loop's question, or to a `begin_try`.
   | stop(Outcome)
