@@ -39,7 +39,8 @@
 ### Scripts that are refused
 Only one of a script's mistakes is reported at a time.
 
-- A `hand` is refused if no path owes its duty there. If only some do, it does nothing on the others.
+- A `hand` is refused if no path owes its duty there. If only some do, it does nothing on the
+  others.
 - A setup is refused if its name may still be owed, as when a loop hands it outward and goes around.
   The message gives the line of a setup that some path really leaves waiting there.
 - Paths that meet are refused if no one order of setups fits what they may still owe, as with a, b

@@ -3,6 +3,7 @@
 import server/scenarios { CommandResult, run_command, write_file }
 
 pub const night: Str = embed "../examples/night.obs"
+pub const recovering: Str = embed "../examples/recovering.obs"
 
 pub fn with_tool(scene: fn()) {
   scenarios.run(main, autostart: false, files: [("night.obs", night)], scene)

@@ -1,8 +1,6 @@
 // Replays of scripts that have `retry`.
 import server/scenarios
-import ../main { expect_replay }
-
-const recovering: Str = embed "../../examples/recovering.obs"
+import ../main { expect_replay, recovering }
 
 test "a retry starts the try block afresh, until the answer is no" with scenarios {
   script = """
