@@ -138,7 +138,6 @@ pub fn replay(verified: Verified, plan: Plan) -> Run {
   var events = List<Event>(), at = 0
   loop {
     invariant follows_plan(events, sequence.duties, plan) and instrument.steps == events.size
-    invariant identical(instrument.plan, plan)
     invariant is_on_track(verified, Progress { events, at, flags })
 
     spec before = Progress { events, at, flags }

@@ -102,6 +102,8 @@ pub fn verify(take sequence: Sequence, take overtakings: Set<Overtaking>) -> Ver
   while first < sequence.duties.size {
     invariant reached.size == first and first <= sequence.duties.size
     invariant every duty, states in reached { is_safe(sequence.instructions, duty, states) }
+
+    // Noting a later batch forgets no debt of an earlier one.
     invariant every duty, states in reached { notes_debts(setups, duty, states) }
 
     end = min(first + width, sequence.duties.size)
